@@ -1,0 +1,30 @@
+// The vats that all connections share, and what each request does to them.
+import shared_state { SharedState, Table, Visitor }
+import ./reply { Reply }
+import ./request { Request }
+import ./vat { Limits, Vat }
+
+const max_vats = 64
+
+pub shared port Shared = SharedState<Creamery>
+
+pub type Creamery { vats: Table<Text, Vat> = Table() }
+  claim @vats.size() <= 64
+
+fn Creamery.visit_tables(edit self, edit visitor: Visitor) { @vats.visit(edit visitor) }
+
+pub fn new() -> SharedState<Creamery> { shared_state.new(Creamery {}, Creamery.visit_tables) }
+
+pub fn Creamery.handle(edit self, request: Request) -> Reply {
+  match request.action {
+    :open(limits) => @open(request.name, limits)
+  }
+}
+
+fn Creamery.open(edit self, name: Str, limits: Limits) -> Reply {
+  if @vats.has(name) { return :refused(:exists) }
+  if @vats.size() >= max_vats { return :refused(:full) }
+  opened = Vat(limits)
+  @vats.put(name, opened)
+  opened.status()
+}

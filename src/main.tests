@@ -1,0 +1,78 @@
+// These tests run the real main on a simulated network and clock, so a wait takes no time and a
+// race can be repeated.
+import tasks
+import server/scenarios { checkpoint, close, send_sigterm, write_bytes }
+
+const open_v1 = "OPEN v1 640 660 300 330 60 60\n"
+
+fn with_server(scenario: fn()) { scenarios.run(main, scenario) }
+
+// Sends text on the named connection, which stays open, and returns what arrives within a second.
+fn send(connection: Str, text: Str) -> Text {
+  write_bytes(connection, text, 1s).bytes().utf8_lossy()
+}
+
+// Returns a valid OPEN that's `size` bytes long, with no line ending.
+fn long_open(name: Str, size: Int) -> Text { "OPEN {name} 0 0 0 0 1 ".pad_end(size - 1, '0') + "1" }
+
+test "callers share the vats, and a failure leaves the connection open" with scenarios {
+  with_server(() => {
+    expect send("a", "HELLO\n\nOPEN\n{open_v1}")
+      == "ERR UNKNOWN\nERR UNKNOWN\nERR MISSING\nOK WAITING 0\n"
+    expect send("b", "OPEN v1 1 0 0 0 1 1\nOPEN v1 x 0 0 0 1 1\n{open_v1}")
+      == "ERR RANGE\nERR MALFORMED\nERR EXISTS\n"
+    expect send("b", "OPEN V1 0 0 0 0 1 1\n") == "OK WAITING 0\n"
+  })
+}
+
+test "a line may have 256 bytes before its LF, counting a CR" with scenarios {
+  with_server(() => {
+    expect send("a", long_open("v1", 257) + "\n") == "ERR TOO_LONG\n"
+    expect send("a", long_open("v1", 256) + "\r\n") == "ERR TOO_LONG\n"
+    expect send("a", long_open("v1", 256) + "\n") == "OK WAITING 0\n"
+    expect send("a", long_open("v2", 255) + "\r\n") == "OK WAITING 0\n"
+  })
+}
+
+test "a long line gets one TOO_LONG, at its LF" with scenarios {
+  with_server(() => {
+    expect send("a", "x".repeat(257)) == ""
+    expect send("a", "x".repeat(10_000)) == ""
+    expect send("a", open_v1 + open_v1) == "ERR TOO_LONG\nOK WAITING 0\n"
+  })
+}
+
+test "a line may arrive in pieces, and disconnecting discards an unfinished one" with scenarios {
+  with_server(() => {
+    expect send("a", "OPEN v1 0 0 0 0 1 1") == ""
+    close("a")
+    expect send("b", "OPEN v1 0 0 0") == ""
+    expect send("b", " 0 1 1\r") == ""
+    expect send("b", "\n") == "OK WAITING 0\n"
+  })
+}
+
+// With `only: []` there are no faults, and just the order of the tasks changes from run to run.
+test "of callers that race for the last of the 64 places, one gets it" with scenarios {
+  with_server(() => {
+    opens = List.filled_by(63, i => "OPEN v{i} 0 0 0 0 1 1\n").join("")
+    expect send("a", opens) == "OK WAITING 0\n".repeat(63)
+    replies = simulate(only: [], () => {
+      tasks.map_index(3, i => send("caller-{i}", "OPEN last-{i} 0 0 0 0 1 1\n"))
+    })
+
+    expect replies.sorted() == ["ERR FULL\n", "ERR FULL\n", "OK WAITING 0\n"]
+    expect send("a", open_v1) == "ERR EXISTS\n"
+  })
+}
+
+test "a shutdown doesn't wait for an idle caller" with scenarios {
+  with_server(() => {
+    expect send("a", open_v1) == "OK WAITING 0\n"
+    since = checkpoint()
+    send_sigterm()
+    expect since.exit_codes() == [0]
+    elapsed_ms = checkpoint().at - since.at
+    expect elapsed_ms < 1000
+  })
+}

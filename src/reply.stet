@@ -1,0 +1,28 @@
+// What the server answers, and how an answer is written.
+
+pub table Phase | word: Str {
+  waiting       | "WAITING"
+  holding       | "HOLDING"
+  ready         | "READY"
+  renneted      | "RENNETED"
+}
+
+// The failures of SPEC.md. Where several apply, the earliest in this table is given.
+pub table Refusal | word: Str {
+  too_long        | "TOO_LONG"
+  unknown         | "UNKNOWN"
+  missing         | "MISSING"
+  malformed       | "MALFORMED"
+  range           | "RANGE"
+  exists          | "EXISTS"
+  full            | "FULL"
+}
+
+pub type Reply = status(phase: Phase, held: Int) | refused(Refusal)
+
+pub fn Reply.line(self) -> Text {
+  match self {
+    :status(phase, held) => "OK {phase.word} {held}\n"
+    :refused(refusal) => "ERR {refusal.word}\n"
+  }
+}

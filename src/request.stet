@@ -1,0 +1,58 @@
+// Parses a line into a request whose fields are all well formed and in range.
+import ./reply { Refusal }
+import ./vat { Limits, Period, Ph, Temperature }
+
+const max_name_size = 32
+
+pub data Request { name: Text, action: Action }
+pub type Action = open(Limits)
+
+// `line` is all that came before the LF. Each command checks the form of all its fields before the
+// range of any, since MALFORMED wins over RANGE.
+pub fn parse(line: [u8]) -> Request fails Refusal {
+  fields = (line.strip_suffix("\r") else line).split(' ').list()
+  match fields[0].utf8() else fail Refusal.unknown {
+    "OPEN" => parse_open(fields[1..])
+    else => fail Refusal.unknown
+  }
+}
+
+fn parse_open(fields: [[u8]]) -> Request {
+  check_count(fields, 7)
+  name = parse_name(fields[0])
+  limits = limits_in_range(parse_numbers(fields[1..])) else fail Refusal.range
+  Request { name, action: :open(limits) }
+}
+
+fn limits_in_range(numbers: [Size]) -> Limits? {
+  require numbers.size == 6
+
+  ph_low = try Ph.of(numbers[0])
+  ph_high = try Ph.of(numbers[1])
+  temperature_low = try Temperature.of(numbers[2])
+  temperature_high = try Temperature.of(numbers[3])
+  hold = try Period.of(numbers[4])
+  gap = try Period.of(numbers[5])
+  if ph_low > ph_high or temperature_low > temperature_high { return none }
+  Limits { ph_low, ph_high, temperature_low, temperature_high, hold, gap }
+}
+
+fn check_count(fields: [[u8]], count: Size) {
+  claim succeeds == (fields.size == count)
+
+  if fields.size < count { fail Refusal.missing }
+  if fields.size > count { fail Refusal.malformed }
+}
+
+fn parse_name(field: [u8]) -> Text {
+  is_name = 1 <= field.size <= max_name_size
+    and field.all(byte => byte.is_letter() or byte.is_digit() or byte == '-')
+  if not is_name { fail Refusal.malformed }
+  field.utf8_lossy()
+}
+
+// A number that's too large for a Size is still well formed. It comes back as the largest Size,
+// which is outside every field's range.
+fn parse_numbers(fields: [[u8]]) -> List<Size> {
+  fields.map(field => field.parse_size_clamped() else fail Refusal.malformed)
+}

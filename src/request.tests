@@ -1,0 +1,67 @@
+test "OPEN takes its limits in order, and leading zeros are allowed" {
+  limits = Limits {
+    ph_low: 640,
+    ph_high: 660,
+    temperature_low: 300,
+    temperature_high: 330,
+    hold: 60,
+    gap: 45,
+  }
+
+  expect parse("OPEN v1 0640 660 300 330 {"0".repeat(100)}60 45")
+    == Request { name: "v1", action: :open(limits) }
+}
+
+test "the ends of each limit's range are allowed" {
+  limits = each("0 0 0 0 1 1", "1400 1400 1000 1000 86400 86400")
+  expect parse("OPEN v {limits}").name == "v"
+}
+
+test "a limit that's out of range, or above its high, is RANGE" {
+  limits = each(
+    "0 1401 0 0 1 1",
+    "0 0 0 1001 1 1",
+    "0 0 0 0 0 1",
+    "0 0 0 0 86401 1",
+    "0 0 0 0 1 0",
+    "0 0 0 0 1 86401",
+    "1 0 0 0 1 1",
+    "0 0 1 0 1 1",
+    "0 0 0 0 1 18446744073709551617",
+  )
+  expect parse("OPEN v {limits}") fails :range
+}
+
+test "a number is digits only, and MALFORMED wins over an earlier RANGE" {
+  gap = each("", "+1", "-1", "1.0", "1_0", "0x1", "1e1", "1\t", "١", "99999999999999999999x")
+  expect parse("OPEN v 9999 0 0 0 1 {gap}") fails :malformed
+}
+
+test "a name is 1 to 32 letters, digits or hyphens" {
+  name = each("-", "7", "azAZ09-", "v".repeat(32))
+  expect parse("OPEN {name} 0 0 0 0 1 1").name == name
+}
+
+test "any other name is MALFORMED" {
+  name = each("", "v_1", "v.1", "cuvée", "v\r", "v".repeat(33))
+  expect parse("OPEN {name} 9999 0 0 0 1 1") fails :malformed
+}
+
+test "a first field that's no command is UNKNOWN" {
+  expect parse(
+    each("", "\r", " ", "open", "OPENED", " OPEN v 0 0 0 0 1 1", "OPEN\tv")
+  ) fails :unknown
+  expect parse([0xff, ' ', 'v']) fails :unknown
+}
+
+test "fields are counted at every space" {
+  expect parse(each("OPEN", "OPEN ", "OPEN v 0 0 0 0 1", "OPEN ? x  9999")) fails :missing
+  expect parse(
+    each("OPEN v 0 0 0 0 1 1 ", "OPEN v 0 0 0 0 1 1 1", "OPEN v 0  0 0 1 1")
+  ) fails :malformed
+}
+
+test "just one CR is dropped" {
+  expect parse("OPEN v 0 0 0 0 1 1\r") == parse("OPEN v 0 0 0 0 1 1")
+  expect parse("OPEN v 0 0 0 0 1 1\r\r") fails :malformed
+}
