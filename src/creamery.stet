@@ -16,8 +16,20 @@ fn Creamery.visit_tables(edit self, edit visitor: Visitor) { @vats.visit(edit vi
 pub fn new() -> SharedState<Creamery> { shared_state.new(Creamery {}, Creamery.visit_tables) }
 
 pub fn Creamery.handle(edit self, request: Request) -> Reply {
+  // A request that's refused changes no vat, and nor does STATUS.
+  claim if result is :refused(_) or request.action is :status {
+    every name: Text { @vats.get(name) == (old @vats).get(name) }
+  }
+
+  // A request leaves every other vat alone.
+  claim every other: Text {
+    other == request.name or @vats.get(other) == (old @vats).get(other)
+  }
+
   match request.action {
     :open(limits) => @open(request.name, limits)
+    :status => @status(request.name)
+    :close => @close(request.name)
   }
 }
 
@@ -27,4 +39,15 @@ fn Creamery.open(edit self, name: Str, limits: Limits) -> Reply {
   opened = Vat(limits)
   @vats.put(name, opened)
   opened.status()
+}
+
+fn Creamery.status(self, name: Str) -> Reply {
+  found = @vats.get(name) else return :refused(:no_vat)
+  found.status()
+}
+
+fn Creamery.close(edit self, name: Str) -> Reply {
+  if not @vats.has(name) { return :refused(:no_vat) }
+  @vats.remove(name)
+  :closed
 }

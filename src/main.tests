@@ -1,7 +1,7 @@
 // These tests run the real main on a simulated network and clock, so a wait takes no time and a
 // race can be repeated.
 import tasks
-import server/scenarios { checkpoint, close, send_sigterm, write_bytes }
+import server/scenarios { checkpoint, close, kill, send_sigterm, start, write_bytes }
 
 const open_v1 = "OPEN v1 640 660 300 330 60 60\n"
 
@@ -63,6 +63,27 @@ test "of callers that race for the last of the 64 places, one gets it" with scen
 
     expect replies.sorted() == ["ERR FULL\n", "ERR FULL\n", "OK WAITING 0\n"]
     expect send("a", open_v1) == "ERR EXISTS\n"
+  })
+}
+
+test "CLOSE frees a vat's name and its place" with scenarios {
+  with_server(() => {
+    opens = List.filled_by(64, i => "OPEN v{i} 0 0 0 0 1 1\n").join("")
+    expect send("a", opens) == "OK WAITING 0\n".repeat(64)
+    expect send("b", "STATUS v1\nCLOSE v1\n") == "OK WAITING 0\nOK\n"
+    expect send("a", "STATUS v1\nCLOSE v1\n") == "ERR NO_VAT\nERR NO_VAT\n"
+    expect send("a", open_v1 + "OPEN v64 0 0 0 0 1 1\n") == "OK WAITING 0\nERR FULL\n"
+  })
+}
+
+test "a vat outlasts its caller's connection, but not a restart" with scenarios {
+  with_server(() => {
+    expect send("a", open_v1) == "OK WAITING 0\n"
+    close("a")
+    expect send("b", "STATUS v1\n") == "OK WAITING 0\n"
+    kill()
+    start([])
+    expect send("c", "STATUS v1\n") == "ERR NO_VAT\n"
   })
 }
 

@@ -16,13 +16,15 @@ pub table Refusal | word: Str {
   range           | "RANGE"
   exists          | "EXISTS"
   full            | "FULL"
+  no_vat          | "NO_VAT"
 }
 
-pub type Reply = status(phase: Phase, held: Int) | refused(Refusal)
+pub type Reply = status(phase: Phase, held: Int) | closed | refused(Refusal)
 
 pub fn Reply.line(self) -> Text {
   match self {
     :status(phase, held) => "OK {phase.word} {held}\n"
+    :closed => "OK\n"
     :refused(refusal) => "ERR {refusal.word}\n"
   }
 }

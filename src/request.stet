@@ -5,7 +5,7 @@ import ./vat { Limits, Period, Ph, Temperature }
 const max_name_size = 32
 
 pub data Request { name: Text, action: Action }
-pub type Action = open(Limits)
+pub type Action = open(Limits) | status | close
 
 // `line` is all that came before the LF. Each command checks the form of all its fields before the
 // range of any, since MALFORMED wins over RANGE.
@@ -13,6 +13,8 @@ pub fn parse(line: [u8]) -> Request fails Refusal {
   fields = (line.strip_suffix("\r") else line).split(' ').list()
   match fields[0].utf8() else fail Refusal.unknown {
     "OPEN" => parse_open(fields[1..])
+    "STATUS" => Request { name: parse_name_alone(fields[1..]), action: :status }
+    "CLOSE" => Request { name: parse_name_alone(fields[1..]), action: :close }
     else => fail Refusal.unknown
   }
 }
@@ -35,6 +37,11 @@ fn limits_in_range(numbers: [Size]) -> Limits? {
   gap = try Period.of(numbers[5])
   if ph_low > ph_high or temperature_low > temperature_high { return none }
   Limits { ph_low, ph_high, temperature_low, temperature_high, hold, gap }
+}
+
+fn parse_name_alone(fields: [[u8]]) -> Text {
+  check_count(fields, 1)
+  parse_name(fields[0])
 }
 
 fn check_count(fields: [[u8]], count: Size) {
