@@ -2,7 +2,7 @@
 import shared_state { SharedState, Table, Visitor }
 import ./reply { Reply }
 import ./request { Request }
-import ./vat { Limits, Vat }
+import ./vat { Event, Limits, Vat }
 
 const max_vats = 64
 
@@ -28,6 +28,7 @@ pub fn Creamery.handle(edit self, request: Request) -> Reply {
 
   match request.action {
     :open(limits) => @open(request.name, limits)
+    :step(event) => @step(request.name, event)
     :status => @status(request.name)
     :close => @close(request.name)
   }
@@ -39,6 +40,13 @@ fn Creamery.open(edit self, name: Str, limits: Limits) -> Reply {
   opened = Vat(limits)
   @vats.put(name, opened)
   opened.status()
+}
+
+fn Creamery.step(edit self, name: Str, event: Event) -> Reply {
+  found = @vats.get(name) else return :refused(:no_vat)
+  (next, answer) = vat.step(found, event)
+  @vats.put(name, next)
+  answer
 }
 
 fn Creamery.status(self, name: Str) -> Reply {

@@ -25,6 +25,17 @@ test "callers share the vats, and a failure leaves the connection open" with sce
   })
 }
 
+test "two callers can report a probe each, and other vats are left alone" with scenarios {
+  with_server(() => {
+    expect send("a", "READ v1 A 0 650 310\n") == "ERR NO_VAT\n"
+    expect send("a", open_v1 + "OPEN v2 640 660 300 330 60 60\n") == "OK WAITING 0\n".repeat(2)
+    expect send("a", "READ v1 A 0 650 310\nREAD v1 A 60 650 310\n") == "OK WAITING 0\n".repeat(2)
+    expect send("b", "READ v1 B 0 650 310\nREAD v1 B 60 650 310\nREAD v1 B 60 0 0\n")
+      == "OK HOLDING 0\nOK READY 60\nERR ORDER\n"
+    expect send("a", "STATUS v1\nSTATUS v2\n") == "OK READY 60\nOK WAITING 0\n"
+  })
+}
+
 test "a line may have 256 bytes before its LF, counting a CR" with scenarios {
   with_server(() => {
     expect send("a", long_open("v1", 257) + "\n") == "ERR TOO_LONG\n"

@@ -17,6 +17,7 @@ pub table Refusal | word: Str {
   exists          | "EXISTS"
   full            | "FULL"
   no_vat          | "NO_VAT"
+  order           | "ORDER"
 }
 
 pub type Reply = status(phase: Phase, held: Int) | closed | refused(Refusal)

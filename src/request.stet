@@ -1,11 +1,11 @@
 // Parses a line into a request whose fields are all well formed and in range.
 import ./reply { Refusal }
-import ./vat { Limits, Period, Ph, Temperature }
+import ./vat { Event, Limits, Period, Ph, Probe, Reading, Temperature, Time }
 
 const max_name_size = 32
 
 pub data Request { name: Text, action: Action }
-pub type Action = open(Limits) | status | close
+pub type Action = open(Limits) | step(Event) | status | close
 
 // `line` is all that came before the LF. Each command checks the form of all its fields before the
 // range of any, since MALFORMED wins over RANGE.
@@ -13,6 +13,7 @@ pub fn parse(line: [u8]) -> Request fails Refusal {
   fields = (line.strip_suffix("\r") else line).split(' ').list()
   match fields[0].utf8() else fail Refusal.unknown {
     "OPEN" => parse_open(fields[1..])
+    "READ" => parse_read(fields[1..])
     "STATUS" => Request { name: parse_name_alone(fields[1..]), action: :status }
     "CLOSE" => Request { name: parse_name_alone(fields[1..]), action: :close }
     else => fail Refusal.unknown
@@ -39,6 +40,23 @@ fn limits_in_range(numbers: [Size]) -> Limits? {
   Limits { ph_low, ph_high, temperature_low, temperature_high, hold, gap }
 }
 
+fn parse_read(fields: [[u8]]) -> Request {
+  check_count(fields, 5)
+  name = parse_name(fields[0])
+  probe = parse_probe(fields[1])
+  reading = reading_in_range(probe, parse_numbers(fields[2..])) else fail Refusal.range
+  Request { name, action: :step(:reading(reading)) }
+}
+
+fn reading_in_range(probe: Probe, numbers: [Size]) -> Reading? {
+  require numbers.size == 3
+
+  time = try Time.of(numbers[0])
+  ph = try Ph.of(numbers[1])
+  temperature = try Temperature.of(numbers[2])
+  Reading { probe, time, ph, temperature }
+}
+
 fn parse_name_alone(fields: [[u8]]) -> Text {
   check_count(fields, 1)
   parse_name(fields[0])
@@ -56,6 +74,14 @@ fn parse_name(field: [u8]) -> Text {
     and field.all(byte => byte.is_letter() or byte.is_digit() or byte == '-')
   if not is_name { fail Refusal.malformed }
   field.utf8_lossy()
+}
+
+fn parse_probe(field: [u8]) -> Probe {
+  match field {
+    ['A'] => :a
+    ['B'] => :b
+    else => fail Refusal.malformed
+  }
 }
 
 // A number that's too large for a Size is still well formed. It comes back as the largest Size,

@@ -72,3 +72,17 @@ test "STATUS and CLOSE take just a name" {
   expect parse(command) fails :missing
   expect parse(command + each(" ", " v1 ", "  v1", " v1 1", " v_1")) fails :malformed
 }
+
+test "READ takes a probe, a time, a pH and a temperature" {
+  (letter, probe) = each(("A", Probe.a), ("B", Probe.b))
+  reading = Reading { probe, time: 9_999_999_999, ph: 1400, temperature: 1000 }
+  expect parse("READ v1 {letter} 9999999999 1400 1000")
+    == Request { name: "v1", action: :step(:reading(reading)) }
+}
+
+test "READ's failures come in the spec's order" {
+  expect parse("READ v_1 C 0 9999") fails :missing
+  expect parse("READ v1 {each("a", "C", "AB", "")} 0 9999 0") fails :malformed
+  expect parse("READ v1 A 10000000000 0 {each("x", "", "0 0")}") fails :malformed
+  expect parse("READ v1 A {each("10000000000 0 0", "0 1401 0", "0 0 1001")}") fails :range
+}

@@ -1,9 +1,12 @@
 // One vat's record and its rules. R1 to R6 and P1 to P3 are the lines of SPEC.md.
-import ./reply { Reply }
+part vat_spec
 
-pub type Ph = Int where 0 <= it <= 1400           // in hundredths
-pub type Temperature = Int where 0 <= it <= 1000  // in tenths of a degree Celsius
-pub type Period = Int where 1 <= it <= 86_400     // in seconds
+import ./reply { Phase, Reply }
+
+pub type Ph = Int where 0 <= it <= 1400             // in hundredths
+pub type Temperature = Int where 0 <= it <= 1000    // in tenths of a degree Celsius
+pub type Period = Int where 1 <= it <= 86_400       // in seconds
+pub type Time = Int where 0 <= it <= 9_999_999_999  // in seconds, on the callers' clock
 
 pub data Limits {
   ph_low: Ph,
@@ -14,8 +17,97 @@ pub data Limits {
   gap: Period,
 } where ph_low <= ph_high and temperature_low <= temperature_high
 
-pub type Vat { limits: Limits }
+pub type Probe = a | b
+pub data Reading { probe: Probe, time: Time, ph: Ph, temperature: Temperature }
+pub type Event = reading(Reading)
+
+// An unbroken series of one probe's good readings, by the times of its first and its latest.
+data Run { start: Time, latest: Time } where start <= latest
+
+// All that's kept of one probe's readings.
+type Track = unread | bad(latest: Time) | good(Run)
+
+pub type Vat { limits: Limits, a: Track = :unread, b: Track = :unread }
 
 pub fn Vat.new(limits: Limits) -> Vat { Vat { limits } }
 
-pub fn Vat.status(self) -> Reply { :status(:waiting, 0) }
+// The step function of P1 to P3.
+pub fn step(vat: Vat, event: Event) -> (Vat, Reply) {
+  // P2: a refusal gives back the record that it took.
+  claim if result.1 is :refused(_) { result.0 == vat }
+
+  // P3: a bad reading that obeys R2 gives WAITING with `held` 0.
+  claim if event is :reading(reading) and obeys_r2(vat, reading) and not is_good(vat, reading) {
+    result.1 == :status(:waiting, 0) and track_of(result.0, reading.probe) == :bad(reading.time)
+  }
+
+  // R2: a reading is accepted exactly when it's later than its probe's latest.
+  claim if event is :reading(reading) { (result.1 is not :refused(_)) == obeys_r2(vat, reading) }
+
+  // R3: a good reading continues its probe's run, or else starts one.
+  claim if event is :reading(reading) and obeys_r2(vat, reading) and is_good(vat, reading) {
+    track_of(result.0, reading.probe) is :good(run)
+      and run.latest == reading.time
+      and run.start == start_by_r3(vat, reading)
+  }
+
+  // Neither the limits nor the other probe's run can change.
+  claim result.0.limits == vat.limits
+  claim result.0.a == vat.a or event is :reading(Reading { probe: :a, .. })
+  claim result.0.b == vat.b or event is :reading(Reading { probe: :b, .. })
+
+  // A success reports the vat as it stands afterward.
+  claim result.1 is :refused(_) or result.1 == result.0.status()
+  claim never panics
+
+  match event {
+    :reading(reading) => vat.record(reading)
+  }
+}
+
+pub fn Vat.status(self) -> Reply {
+  claim result is :status(phase, held) and phase == phase_by_r5(self) and held == held_by_r4(self)
+
+  :status(@phase(), @held())
+}
+
+fn Vat.record(self, reading: Reading) -> (Vat, Reply) {
+  var next = self
+  edit track = if reading.probe is :a { next.a } else { next.b }
+  if track.latest() is some(latest) and reading.time <= latest { return (self, :refused(:order)) }
+  track = track.after(reading, @limits)
+  (next, next.status())
+}
+
+fn Vat.phase(self) -> Phase {
+  if @a is not :good(_) or @b is not :good(_) { return :waiting }
+  if @held() >= @limits.hold { :ready } else { :holding }
+}
+
+fn Vat.held(self) -> Int {
+  :good(a) = @a else return 0
+  :good(b) = @b else return 0
+  max(min(a.latest, b.latest) - max(a.start, b.start), 0)
+}
+
+fn Limits.allow(self, reading: Reading) -> Bool {
+  @ph_low <= reading.ph <= @ph_high and @temperature_low <= reading.temperature <= @temperature_high
+}
+
+fn Track.latest(self) -> Time? {
+  match self {
+    :unread => none
+    :bad(latest) => latest
+    :good(run) => run.latest
+  }
+}
+
+// Returns the track after a reading that's later than its latest.
+fn Track.after(self, reading: Reading, limits: Limits) -> Track {
+  if not limits.allow(reading) { return :bad(reading.time) }
+  if self is :good(run) and reading.time - run.latest <= limits.gap {
+    return :good(Run { ..run, latest: reading.time })
+  }
+
+  :good(Run { start: reading.time, latest: reading.time })
+}

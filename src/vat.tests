@@ -1,0 +1,62 @@
+const limits = Limits {
+  ph_low: 640,
+  ph_high: 660,
+  temperature_low: 300,
+  temperature_high: 330,
+  hold: 60,
+  gap: 60,
+}
+
+fn good(probe: Probe, time: Time) -> Event {
+  :reading(Reading { probe, time, ph: 650, temperature: 310 })
+}
+
+fn bad(probe: Probe, time: Time) -> Event {
+  :reading(Reading { probe, time, ph: 661, temperature: 310 })
+}
+
+// Gives the events to a new vat, and returns the reply to the last.
+fn reply_to(events: [Event]) -> Reply {
+  var vat = Vat(limits), reply = vat.status()
+  for event in events {
+    (next, next_reply) = step(vat, event)
+    vat = next
+    reply = next_reply
+  }
+
+  reply
+}
+
+// Both probes are good from 10 to 70.
+const complete_hold: List<Event> = [good(:a, 10), good(:b, 10), good(:a, 70), good(:b, 70)]
+
+test "a reading at the ends of the limits is good" {
+  reading = Reading { probe: :b, time: 0, ph: each(640, 660), temperature: each(300, 330) }
+  expect reply_to([good(:a, 0), :reading(reading)]) == :status(:holding, 0)
+}
+
+test "a reading just outside a limit is bad" {
+  (ph, temperature) = each((639, 310), (661, 310), (650, 299), (650, 331))
+  reading = Reading { probe: :b, time: 0, ph, temperature }
+  expect reply_to([good(:a, 0), :reading(reading)]) == :status(:waiting, 0)
+}
+
+test "a probe's times must increase, even after a bad reading" {
+  first = each(good(:a, 5), bad(:a, 5))
+  expect reply_to([first, each(good(:a, 5), bad(:a, 5), good(:a, 4))]) == :refused(:order)
+  expect reply_to([first, good(:b, 4)]) is :status(_, 0)
+}
+
+test "held is the time that both runs share" {
+  expect reply_to([good(:a, 0), good(:a, 60), good(:b, 1), good(:b, 61)]) == :status(:holding, 59)
+  expect reply_to([good(:a, 0), good(:a, 60), good(:b, 9_999_999_999)]) == :status(:holding, 0)
+  expect reply_to(complete_hold) == :status(:ready, 60)
+}
+
+test "READY is lost by a bad reading, or by a silence longer than the gap" {
+  probe = each(Probe.all)
+  expect reply_to(complete_hold + [bad(probe, 71)]) == :status(:waiting, 0)
+  expect reply_to(complete_hold + [bad(probe, 71), good(probe, 72)]) == :status(:holding, 0)
+  expect reply_to(complete_hold + [good(probe, 130)]) == :status(:ready, 60)
+  expect reply_to(complete_hold + [good(probe, 131)]) == :status(:holding, 0)
+}
