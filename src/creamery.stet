@@ -26,6 +26,11 @@ pub fn Creamery.handle(edit self, request: Request) -> Reply {
     other == request.name or @vats.get(other) == (old @vats).get(other)
   }
 
+  // READ and RENNET keep the record that the step function gives, and answer with its reply.
+  claim if request.action is :step(event) and (old @vats).get(request.name) is some(found) {
+    @vats.get(request.name) == vat.step(found, event).0 and result == vat.step(found, event).1
+  }
+
   match request.action {
     :open(limits) => @open(request.name, limits)
     :step(event) => @step(request.name, event)

@@ -15,6 +15,49 @@ fn send(connection: Str, text: Str) -> Text {
 // Returns a valid OPEN that's `size` bytes long, with no line ending.
 fn long_open(name: Str, size: Int) -> Text { "OPEN {name} 0 0 0 0 1 ".pad_end(size - 1, '0') + "1" }
 
+test "the owner's example session" with scenarios {
+  with_server(() => {
+    expect send("a", "OPEN v1 640 660 300 330 60 60\n") == "OK WAITING 0\n"
+    expect send("a", "READ v1 A 0 650 310\n") == "OK WAITING 0\n"
+    expect send("a", "READ v1 B 0 650 310\n") == "OK HOLDING 0\n"
+    expect send("a", "READ v1 B 5 661 310\n") == "OK WAITING 0\n"
+    expect send("a", "READ v1 B 10 640 330\n") == "OK HOLDING 0\n"
+    expect send("a", "READ v1 A 60 660 300\r\n") == "OK HOLDING 0\n"
+    expect send("a", "READ v1 B 70 650 310\n") == "OK HOLDING 50\n"
+    expect send("a", "RENNET v1 70\n") == "ERR NOT_READY\n"
+    expect send("a", "READ v1 A 70 648 312\n") == "OK READY 60\n"
+    expect send("a", "RENNET v1 131\n") == "ERR STALE\n"
+    expect send("b", "RENNET v1 130\n") == "OK RENNETED 60\n"
+    expect send("a", "RENNET v1 130\n") == "ERR DONE\n"
+  })
+}
+
+// Sets up SPEC.md's example as far as its first RENNET.
+fn hold_v1_for_50_seconds() {
+  expect send("a", open_v1) == "OK WAITING 0\n"
+  expect send("a", "READ v1 A 0 650 310\nREAD v1 A 60 650 310\n") == "OK WAITING 0\n".repeat(2)
+  expect send("a", "READ v1 B 10 650 310\nREAD v1 B 70 650 310\nRENNET v1 70\n")
+    == "OK HOLDING 0\nOK HOLDING 50\nERR NOT_READY\n"
+}
+
+test "the spec's example, and then a new batch in the same vat" with scenarios {
+  with_server(() => {
+    hold_v1_for_50_seconds()
+    expect send("a", "READ v1 A 70 650 310\nRENNET v1 131\nRENNET v1 130\n")
+      == "OK READY 60\nERR STALE\nOK RENNETED 60\n"
+    expect send("a", "READ v1 A 131 0 0\nSTATUS v1\n") == "ERR DONE\nOK RENNETED 60\n"
+    expect send("a", "CLOSE v1\nRENNET v1 130\n") == "OK\nERR NO_VAT\n"
+    hold_v1_for_50_seconds()
+  })
+}
+
+test "the spec's example with a late reading" with scenarios {
+  with_server(() => {
+    hold_v1_for_50_seconds()
+    expect send("a", "READ v1 A 121 650 310\n") == "OK HOLDING 0\n"
+  })
+}
+
 test "callers share the vats, and a failure leaves the connection open" with scenarios {
   with_server(() => {
     expect send("a", "HELLO\n\nOPEN\n{open_v1}")
@@ -74,6 +117,30 @@ test "of callers that race for the last of the 64 places, one gets it" with scen
 
     expect replies.sorted() == ["ERR FULL\n", "ERR FULL\n", "OK WAITING 0\n"]
     expect send("a", open_v1) == "ERR EXISTS\n"
+  })
+}
+
+test "P5: of simultaneous RENNETs, exactly one is granted" with scenarios {
+  with_server(() => {
+    hold_v1_for_50_seconds()
+    expect send("a", "READ v1 A 70 650 310\n") == "OK READY 60\n"
+    replies = simulate(only: [], () => {
+      tasks.map_index(4, i => send("caller-{i}", "RENNET v1 {70 + i}\n"))
+    })
+
+    expect replies.sorted() == ["ERR DONE\n", "ERR DONE\n", "ERR DONE\n", "OK RENNETED 60\n"]
+  })
+}
+
+test "a bad reading that races with RENNET comes wholly before it or after it" with scenarios {
+  with_server(() => {
+    hold_v1_for_50_seconds()
+    expect send("a", "READ v1 A 70 650 310\n") == "OK READY 60\n"
+    lines = ["READ v1 A 71 0 0\n", "RENNET v1 71\n"]
+    replies = simulate(only: [], () => tasks.map_index(2, i => send("caller-{i}", lines[i])))
+    outcome = replies.join("") + send("a", "STATUS v1\n")
+    expect outcome == "OK WAITING 0\nERR NOT_READY\nOK WAITING 0\n"
+      or outcome == "ERR DONE\nOK RENNETED 60\nOK RENNETED 60\n"
   })
 }
 

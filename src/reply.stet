@@ -17,7 +17,10 @@ pub table Refusal | word: Str {
   exists          | "EXISTS"
   full            | "FULL"
   no_vat          | "NO_VAT"
+  done            | "DONE"
   order           | "ORDER"
+  not_ready       | "NOT_READY"
+  stale           | "STALE"
 }
 
 pub type Reply = status(phase: Phase, held: Int) | closed | refused(Refusal)

@@ -14,6 +14,7 @@ pub fn parse(line: [u8]) -> Request fails Refusal {
   match fields[0].utf8() else fail Refusal.unknown {
     "OPEN" => parse_open(fields[1..])
     "READ" => parse_read(fields[1..])
+    "RENNET" => parse_rennet(fields[1..])
     "STATUS" => Request { name: parse_name_alone(fields[1..]), action: :status }
     "CLOSE" => Request { name: parse_name_alone(fields[1..]), action: :close }
     else => fail Refusal.unknown
@@ -57,6 +58,13 @@ fn reading_in_range(probe: Probe, numbers: [Size]) -> Reading? {
   Reading { probe, time, ph, temperature }
 }
 
+fn parse_rennet(fields: [[u8]]) -> Request {
+  check_count(fields, 2)
+  name = parse_name(fields[0])
+  time = Time.of(parse_number(fields[1])) else fail Refusal.range
+  Request { name, action: :step(:rennet(time)) }
+}
+
 fn parse_name_alone(fields: [[u8]]) -> Text {
   check_count(fields, 1)
   parse_name(fields[0])
@@ -86,6 +94,6 @@ fn parse_probe(field: [u8]) -> Probe {
 
 // A number that's too large for a Size is still well formed. It comes back as the largest Size,
 // which is outside every field's range.
-fn parse_numbers(fields: [[u8]]) -> List<Size> {
-  fields.map(field => field.parse_size_clamped() else fail Refusal.malformed)
-}
+fn parse_number(field: [u8]) -> Size { field.parse_size_clamped() else fail Refusal.malformed }
+
+fn parse_numbers(fields: [[u8]]) -> List<Size> { fields.map(parse_number) }

@@ -86,3 +86,11 @@ test "READ's failures come in the spec's order" {
   expect parse("READ v1 A 10000000000 0 {each("x", "", "0 0")}") fails :malformed
   expect parse("READ v1 A {each("10000000000 0 0", "0 1401 0", "0 0 1001")}") fails :range
 }
+
+test "RENNET takes a time" {
+  expect parse("RENNET v1 09999999999")
+    == Request { name: "v1", action: :step(:rennet(9_999_999_999)) }
+  expect parse("RENNET v1") fails :missing
+  expect parse(each("RENNET v1 ", "RENNET v1 0 0", "RENNET v_1 10000000000")) fails :malformed
+  expect parse("RENNET v1 10000000000") fails :range
+}

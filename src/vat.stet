@@ -1,7 +1,7 @@
 // One vat's record and its rules. R1 to R6 and P1 to P3 are the lines of SPEC.md.
 part vat_spec
 
-import ./reply { Phase, Reply }
+import ./reply { Phase, Refusal, Reply }
 
 pub type Ph = Int where 0 <= it <= 1400             // in hundredths
 pub type Temperature = Int where 0 <= it <= 1000    // in tenths of a degree Celsius
@@ -19,7 +19,7 @@ pub data Limits {
 
 pub type Probe = a | b
 pub data Reading { probe: Probe, time: Time, ph: Ph, temperature: Temperature }
-pub type Event = reading(Reading)
+pub type Event = reading(Reading) | rennet(time: Time)
 
 // An unbroken series of one probe's good readings, by the times of its first and its latest.
 data Run { start: Time, latest: Time } where start <= latest
@@ -27,31 +27,52 @@ data Run { start: Time, latest: Time } where start <= latest
 // All that's kept of one probe's readings.
 type Track = unread | bad(latest: Time) | good(Run)
 
-pub type Vat { limits: Limits, a: Track = :unread, b: Track = :unread }
+// `held` isn't stored. It freezes because a renneted vat takes no more readings.
+pub type Vat { limits: Limits, a: Track = :unread, b: Track = :unread, is_renneted: Bool = false }
+  // No vat is ever renneted without a whole hold that both probes' runs cover.
+  claim if @is_renneted { runs_cover_a_hold(@a, @b, @limits.hold) }
 
-pub fn Vat.new(limits: Limits) -> Vat { Vat { limits } }
+pub fn Vat.new(limits: Limits) -> Vat {
+  claim result.limits == limits and result.a is :unread and result.b is :unread
+  claim not result.is_renneted
+
+  Vat { limits }
+}
 
 // The step function of P1 to P3.
 pub fn step(vat: Vat, event: Event) -> (Vat, Reply) {
+  // P1: RENNET is granted exactly when R6 allows. That changes the phase and not `held`.
+  claim if event is :rennet(time) {
+    if r6_allows(vat, time) {
+      result.0.is_renneted and result.1 is :status(:renneted, held) and held == held_by_r4(vat)
+    } else {
+      result.1 is :refused(_)
+    }
+  }
+
   // P2: a refusal gives back the record that it took.
   claim if result.1 is :refused(_) { result.0 == vat }
 
-  // P3: a bad reading that obeys R2 gives WAITING with `held` 0.
-  claim if event is :reading(reading) and obeys_r2(vat, reading) and not is_good(vat, reading) {
+  // P3: on an unrenneted vat, a bad reading that obeys R2 gives WAITING with `held` 0.
+  claim if event is :reading(reading) and can_take(vat, reading) and not is_good(vat, reading) {
     result.1 == :status(:waiting, 0) and track_of(result.0, reading.probe) == :bad(reading.time)
   }
 
-  // R2: a reading is accepted exactly when it's later than its probe's latest.
-  claim if event is :reading(reading) { (result.1 is not :refused(_)) == obeys_r2(vat, reading) }
+  // R2: an unrenneted vat accepts a reading exactly when it's later than its probe's latest.
+  claim if event is :reading(reading) { (result.1 is not :refused(_)) == can_take(vat, reading) }
 
   // R3: a good reading continues its probe's run, or else starts one.
-  claim if event is :reading(reading) and obeys_r2(vat, reading) and is_good(vat, reading) {
+  claim if event is :reading(reading) and can_take(vat, reading) and is_good(vat, reading) {
     track_of(result.0, reading.probe) is :good(run)
       and run.latest == reading.time
       and run.start == start_by_r3(vat, reading)
   }
 
-  // Neither the limits nor the other probe's run can change.
+  // Nobody gets rennet twice, or without asking.
+  claim if vat.is_renneted { result.1 == :refused(:done) }
+  claim if event is :reading(_) { result.0.is_renneted == vat.is_renneted }
+
+  // The limits never change, and a probe's run changes only by its own reading.
   claim result.0.limits == vat.limits
   claim result.0.a == vat.a or event is :reading(Reading { probe: :a, .. })
   claim result.0.b == vat.b or event is :reading(Reading { probe: :b, .. })
@@ -60,8 +81,10 @@ pub fn step(vat: Vat, event: Event) -> (Vat, Reply) {
   claim result.1 is :refused(_) or result.1 == result.0.status()
   claim never panics
 
+  if vat.is_renneted { return (vat, :refused(:done)) }
   match event {
     :reading(reading) => vat.record(reading)
+    :rennet(time) => vat.ask_for_rennet(time)
   }
 }
 
@@ -72,6 +95,8 @@ pub fn Vat.status(self) -> Reply {
 }
 
 fn Vat.record(self, reading: Reading) -> (Vat, Reply) {
+  require not @is_renneted
+
   var next = self
   edit track = if reading.probe is :a { next.a } else { next.b }
   if track.latest() is some(latest) and reading.time <= latest { return (self, :refused(:order)) }
@@ -79,7 +104,21 @@ fn Vat.record(self, reading: Reading) -> (Vat, Reply) {
   (next, next.status())
 }
 
+fn Vat.ask_for_rennet(self, time: Time) -> (Vat, Reply) {
+  if @rennet_refusal(time) is some(refusal) { return (self, :refused(refusal)) }
+  next = Vat { ..self, is_renneted: true }
+  (next, next.status())
+}
+
+fn Vat.rennet_refusal(self, time: Time) -> Refusal? {
+  if @a.has_reading_after(time) or @b.has_reading_after(time) { return :order }
+  if @phase() is not :ready { return :not_ready }
+  if @a.is_stale(time, @limits.gap) or @b.is_stale(time, @limits.gap) { return :stale }
+  none
+}
+
 fn Vat.phase(self) -> Phase {
+  if @is_renneted { return :renneted }
   if @a is not :good(_) or @b is not :good(_) { return :waiting }
   if @held() >= @limits.hold { :ready } else { :holding }
 }
@@ -102,10 +141,16 @@ fn Track.latest(self) -> Time? {
   }
 }
 
+fn Track.has_reading_after(self, time: Time) -> Bool { @latest() is some(latest) and latest > time }
+
+fn Track.is_stale(self, time: Time, gap: Period) -> Bool {
+  @latest() is some(latest) and time - latest > gap
+}
+
 // Returns the track after a reading that's later than its latest.
 fn Track.after(self, reading: Reading, limits: Limits) -> Track {
   if not limits.allow(reading) { return :bad(reading.time) }
-  if self is :good(run) and reading.time - run.latest <= limits.gap {
+  if self is :good(run) and not @is_stale(reading.time, limits.gap) {
     return :good(Run { ..run, latest: reading.time })
   }
 

@@ -60,3 +60,32 @@ test "READY is lost by a bad reading, or by a silence longer than the gap" {
   expect reply_to(complete_hold + [good(probe, 130)]) == :status(:ready, 60)
   expect reply_to(complete_hold + [good(probe, 131)]) == :status(:holding, 0)
 }
+
+test "RENNET is granted from the later latest reading until a gap after the earlier" {
+  events = complete_hold + [good(each(Probe.all), 80)]
+  expect reply_to(events + [:rennet(79)]) == :refused(:order)
+  expect reply_to(events + [:rennet(each(80, 130))]) == :status(:renneted, 60)
+  expect reply_to(events + [:rennet(131)]) == :refused(:stale)
+}
+
+test "RENNET's ORDER wins over NOT_READY, and NOT_READY over STALE" {
+  expect reply_to([:rennet(0)]) == :refused(:not_ready)
+  expect reply_to([bad(each(Probe.all), 5), :rennet(4)]) == :refused(:order)
+  expect reply_to([good(:a, 5), good(:b, 5), :rennet(1000)]) == :refused(:not_ready)
+}
+
+test "a renneted vat answers DONE, even to what's out of order" {
+  late = each(good(:a, 71), bad(:b, 71), good(:a, 0), Event.rennet(70), Event.rennet(0))
+  expect reply_to(complete_hold + [:rennet(70), late]) == :refused(:done)
+}
+
+// NOTES.md has open questions about these two.
+test "a bad reading that's out of order leaves the vat READY" {
+  expect reply_to(complete_hold + [bad(:a, each(40, 70)), :rennet(70)]) == :status(:renneted, 60)
+}
+
+test "a time far in the future blocks rennet" {
+  events = complete_hold + [good(:a, 9_999_999_999)]
+  expect reply_to(events + [each(good(:a, 71), Event.rennet(71))]) == :refused(:order)
+  expect reply_to(events + [:rennet(9_999_999_999)]) == :refused(:not_ready)
+}

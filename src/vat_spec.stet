@@ -25,6 +25,10 @@ spec fn obeys_r2(vat: Vat, reading: Reading) -> Bool {
   }
 }
 
+spec fn can_take(vat: Vat, reading: Reading) -> Bool {
+  not vat.is_renneted and obeys_r2(vat, reading)
+}
+
 // The start of the probe's run after a good reading.
 spec fn start_by_r3(vat: Vat, reading: Reading) -> Int {
   match track_of(vat, reading.probe) {
@@ -44,9 +48,30 @@ spec fn held_by_r4(vat: Vat) -> Int {
 }
 
 spec fn phase_by_r5(vat: Vat) -> Phase {
-  if vat.a is :good(_) and vat.b is :good(_) {
+  if vat.is_renneted {
+    :renneted
+  } else if vat.a is :good(_) and vat.b is :good(_) {
     if held_by_r4(vat) < vat.limits.hold { :holding } else { :ready }
   } else {
     :waiting
   }
+}
+
+spec fn r6_allows(vat: Vat, time: Int) -> Bool {
+  phase_by_r5(vat) is :ready
+    and vat.a is :good(a)
+    and vat.b is :good(b)
+    and 0 <= time - a.latest <= vat.limits.gap
+    and 0 <= time - b.latest <= vat.limits.gap
+}
+
+// What the cheesemaker relies on, stated without `held` or the phases: each run went on for a whole
+// hold after both had begun.
+spec fn runs_cover_a_hold(track_a: Track, track_b: Track, hold: Int) -> Bool {
+  track_a is :good(a)
+    and track_b is :good(b)
+    and a.start + hold <= a.latest
+    and b.start + hold <= a.latest
+    and a.start + hold <= b.latest
+    and b.start + hold <= b.latest
 }
