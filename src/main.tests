@@ -2,6 +2,8 @@
 // race can be repeated.
 import tasks
 import server/scenarios { checkpoint, close, kill, send_sigterm, start, write_bytes }
+import ./model { Model }
+import ./sessions
 
 const open_v1 = "OPEN v1 640 660 300 330 60 60\n"
 
@@ -174,4 +176,37 @@ test "a shutdown doesn't wait for an idle caller" with scenarios {
     elapsed_ms = checkpoint().at - since.at
     expect elapsed_ms < 1000
   })
+}
+
+// Sends the lines in batches, from three callers in turn, and expects the model's replies.
+fn compare_with_model(lines: [Text]) {
+  with_server(() => {
+    var reference = Model(), turn = 0
+    for batch in lines.chunks(50) {
+      var expected = ""
+      for line in batch { expected.add(reference.answer(line) + "\n") }
+      expect send("caller-{turn % 3}", batch.join("\n") + "\n") == expected
+      turn += 1
+    }
+  })
+}
+
+test "P4: replies match a model that keeps every reading" (seed: u64, is_crowded: Bool)
+    with scenarios {
+  lines = sessions.make_up(seed, 500)
+  compare_with_model(if is_crowded { sessions.crowd() + lines } else { lines })
+}
+
+test "P4: a long session that gets every kind of reply matches the model" with scenarios {
+  lines = sessions.make_up(1, 3000) + sessions.crowd() + sessions.make_up(2, 1000)
+  compare_with_model(lines)
+
+  var reference = Model(), kinds = Set<Text>()
+  for line in lines {
+    kinds.add(reference.answer(line).split(' ').get(1) else "OK")
+  }
+
+  expect kinds.keys().sorted().join(" ")
+    == "DONE EXISTS FULL HOLDING MALFORMED MISSING NOT_READY NO_VAT OK ORDER RANGE READY RENNETED "
+      + "STALE TOO_LONG UNKNOWN WAITING"
 }
