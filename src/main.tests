@@ -1,7 +1,7 @@
 // These tests run the real main on a simulated network and clock, so a wait takes no time and a
 // race can be repeated.
 import tasks
-import server/scenarios { checkpoint, close, kill, send_sigterm, start, write_bytes }
+import server/scenarios { checkpoint, close, kill, send_sigterm, start, wait, write_bytes }
 import ./model { Model }
 import ./sessions
 
@@ -164,6 +164,26 @@ test "a vat outlasts its caller's connection, but not a restart" with scenarios 
     kill()
     start([])
     expect send("c", "STATUS v1\n") == "ERR NO_VAT\n"
+  })
+}
+
+test "a connection is closed after a minute's silence, and its vat is kept" with scenarios {
+  with_server(() => {
+    hold_v1_for_50_seconds()
+    wait(55s)
+    expect send("a", "STATUS v1\n") == "OK HOLDING 50\n"
+    wait(65s)
+    expect write_bytes("a", "", 1s).is_closed()
+    expect send("b", "READ v1 A 70 650 310\n") == "OK READY 60\n"
+  })
+}
+
+test "a web page can't send commands in a request's body" with scenarios {
+  with_server(() => {
+    path = "x".repeat(each(0, 1000))
+    reply = write_bytes("browser", "POST /{path} HTTP/1.1\r\n\r\n{open_v1}", 1s)
+    expect reply.bytes() == "" and reply.is_closed()
+    expect send("a", "STATUS v1\n") == "ERR NO_VAT\n"
   })
 }
 

@@ -1,0 +1,87 @@
+// Runs the built server on real sockets, at the sizes that a simulation can't reach. The program's
+// path is in PROGRAM, and the server inherits the free port in PORT.
+import exec
+import net
+import settings
+
+const vat_count = 64
+const hold = 86_400
+const last_time = 9_999_999_999
+
+fn main() {
+  program = Env.get("PROGRAM") else panic("PROGRAM isn't set")
+  port = settings.port("PORT") else panic("PORT isn't set")
+  command = exec.any_program(program, [])
+  :started(server) = exec.start(command, exec.Start { output: :pipe, error: :inherit })
+    else panic("the server didn't start")
+  if Exec.stream(server, :output)?.next() is none { panic("the server didn't start") }
+
+  client = net.connect("127.0.0.1", port)
+  open_every_vat(client)
+  send_huge_line(client)
+  report_for_a_day(client)
+  race_for_rennet(port)
+  if exec.stop(server, :term, 10s) is not :exited(0) { panic("the server didn't stop cleanly") }
+}
+
+// The names are as long as they may be.
+fn vat_name(number: Int) -> Text { "vat-{number.zero_pad(28)}" }
+
+fn open_every_vat(client: net.Conn) {
+  for number in 0..=vat_count {
+    expected = if number < vat_count { "OK WAITING 0\n" } else { "ERR FULL\n" }
+    exchange(client, "OPEN {vat_name(number)} 0 1400 0 1000 {hold} 1\n", expected)
+  }
+}
+
+// This is far more than a connection's memory limit, so it has to be discarded as it arrives.
+fn send_huge_line(client: net.Conn) {
+  mebibyte = "x".repeat(1 << 20)
+  for _ in 0..64 { client.add(mebibyte) }
+  exchange(client, "\nSTATUS {vat_name(63)}\n", "ERR TOO_LONG\nOK WAITING 0\n")
+}
+
+// Both probes report every second through the longest hold, which ends at the largest time.
+fn report_for_a_day(client: net.Conn) {
+  name = vat_name(0)
+  var requests = "", replies = ""
+  for held in 0..=hold {
+    time = last_time - hold + held
+    requests.add("READ {name} A {time} 1400 1000\nREAD {name} B {time} 0 0\n")
+    replies.add(if held == 0 { "OK WAITING 0\n" } else { "OK HOLDING {held - 1}\n" })
+    replies.add(if held == hold { "OK READY {held}\n" } else { "OK HOLDING {held}\n" })
+    if held % 500 == 0 or held == hold {
+      exchange(client, requests, replies)
+      requests.clear()
+      replies.clear()
+    }
+  }
+}
+
+// P5, with every request sent before any reply is read.
+fn race_for_rennet(port: net.Port) {
+  var callers = List<net.Conn>(), replies = List<Text>()
+  for _ in 0..200 { callers.push(net.connect("127.0.0.1", port)) }
+  for caller in callers { caller.add("RENNET {vat_name(0)} {last_time}\n") }
+  for caller in callers { replies.push(receive(caller, 1)) }
+
+  grants = replies.count(reply => reply == "OK RENNETED {hold}\n")
+  refusals = replies.count(reply => reply == "ERR DONE\n")
+  if (grants, refusals) != (1, 199) { panic("{grants} got rennet, and {refusals} got DONE") }
+}
+
+fn exchange(client: net.Conn, requests: Str, expected: Str) {
+  client.add(requests)
+  replies = receive(client, expected.count("\n"))
+  if replies != expected { panic("expected {expected}, but got {replies}") }
+}
+
+fn receive(client: net.Conn, line_count: Int) -> Text {
+  var text = ""
+  while text.count("\n") < line_count {
+    bytes = client.next() else panic("the server closed the connection")
+    text.add(bytes.utf8_lossy())
+  }
+
+  text
+}
