@@ -1,5 +1,6 @@
 // These tests run the real main on a simulated network and clock, so a wait takes no time and a
 // race can be repeated.
+import net
 import tasks
 import server/scenarios { checkpoint, close, kill, send_sigterm, start, wait, write_bytes }
 import ./model { Model }
@@ -105,6 +106,43 @@ test "a line may arrive in pieces, and disconnecting discards an unfinished one"
     expect send("b", "OPEN v1 0 0 0") == ""
     expect send("b", " 0 1 1\r") == ""
     expect send("b", "\n") == "OK WAITING 0\n"
+  })
+}
+
+// Makes v1 READY, and returns a connection on which `count` more good readings have been sent, then
+// a bad one, and then an unfinished CLOSE. None of their replies has been read.
+fn send_bad_reading_after(count: Int) -> net.Conn {
+  hold_v1_for_50_seconds()
+  expect send("a", "READ v1 A 70 650 310\n") == "OK READY 60\n"
+  readings = List.filled_by(count, i => "READ v1 A {71 + i} 650 310\n").join("")
+  caller = net.connect("127.0.0.1", scenarios.port)
+  caller.add(readings + "READ v1 B 71 0 0\nCLOSE v1")
+  caller
+}
+
+// On a reset, the simulated network throws away what the server hasn't read, which Linux keeps. So
+// the batches that take several reads are in test/run.stet.
+test "R7: a caller that hangs up with replies unread has its finished lines carried out"
+    with scenarios {
+  with_server(() => {
+    caller = send_bad_reading_after(each(0, 100))
+    if each(false, true) { wait(1s) }
+    Net.close(caller)
+    wait(1s)
+    expect send("b", "STATUS v1\n") == "OK WAITING 0\n"
+  })
+}
+
+// The replies to 7000 readings are more than the simulated network holds.
+test "a caller that stops reading is disconnected, after its finished lines are carried out"
+    with scenarios {
+  with_server(() => {
+    caller = send_bad_reading_after(7000)
+    wait(55s)
+    expect send("b", "STATUS v1\n") == "OK READY 60\n"
+    wait(10s)
+    expect send("b", "STATUS v1\n") == "OK WAITING 0\n"
+    expect Net.peek(caller) is :broken
   })
 }
 

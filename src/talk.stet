@@ -1,4 +1,5 @@
 // Handles one connection: it reads each line, carries it out, and sends the reply.
+import net
 import shared_state
 import tasks
 import server/listener
@@ -7,6 +8,7 @@ import ./reply { Reply }
 import ./request
 
 const max_line_size = 256
+const reply_batch_size = 8 << 10  // An empty line's reply is 12 times its size, so this is needed.
 
 pub const options: listener.Options = listener.Options {
   files_per_connection: 0,
@@ -14,12 +16,38 @@ pub const options: listener.Options = listener.Options {
   limits: tasks.Limits { cpu: :per_slice(10s), memory: (1 << 20) + 16 * max_line_size },
 }
 
+// A caller's finished lines are carried out even if their replies can't be delivered (R7), since
+// any of them may be a bad reading. That's why replies are written straight to the socket: once
+// `connection.send` has failed, the connection refuses to read the lines that are still waiting.
 pub fn handle_connection(edit connection: listener.Connection) {
-  loop {
+  var takes_replies = true
+  while takes_replies or has_unread_input(connection) {
     connection.mark_idle()  // A shutdown doesn't wait for a connection that is between requests.
-    answer = answer_next_line(edit connection)
-    connection.send(answer.line())
+    replies = answer_next_lines(edit connection)
+    if takes_replies {
+      (outcome, _) = net.write_counted(connection.socket, replies, options.write_timeout)
+      takes_replies = outcome is :sent
+    }
   }
+
+  fail listener.EndReason.aborted
+}
+
+fn has_unread_input(connection: listener.Connection) -> Bool {
+  has_buffered_line(connection) or Net.peek(connection.socket) is not :quiet
+}
+
+fn has_buffered_line(connection: listener.Connection) -> Bool { connection.buffered().has('\n') }
+
+// Waits for one line, and then answers those that came with it, so that one write carries all their
+// replies. It never waits while it holds a reply.
+fn answer_next_lines(edit connection: listener.Connection) -> Text {
+  var replies = answer_next_line(edit connection).line()
+  while replies.size < reply_batch_size and has_buffered_line(connection) {
+    replies.add(answer_next_line(edit connection).line())
+  }
+
+  replies
 }
 
 fn answer_next_line(edit connection: listener.Connection) -> Reply {

@@ -3,6 +3,7 @@
 import exec
 import net
 import settings
+import tasks
 
 const vat_count = 64
 const hold = 86_400
@@ -17,11 +18,41 @@ fn main() {
   if Exec.stream(server, :output)?.next() is none { panic("the server didn't start") }
 
   client = net.connect("127.0.0.1", port)
+  for ending in Ending.all { hang_up_after_bad_reading(client, port, ending) }
+  half_close_after_empty_lines(port)
   open_every_vat(client)
   send_huge_line(client)
   report_for_a_day(client)
   race_for_rennet(port)
   if exec.stop(server, :term, 10s) is not :exited(0) { panic("the server didn't stop cleanly") }
+}
+
+type Ending = close | reset
+
+// R7. The caller reads no reply, so the server's writes fail while lines are still waiting.
+fn hang_up_after_bad_reading(client: net.Conn, port: net.Port, ending: Ending) {
+  exchange(client, "OPEN v 0 0 0 0 1 1\nREAD v A 0 0 0\n", "OK WAITING 0\n".repeat(2))
+  exchange(client, "READ v B 0 0 0\n", "OK HOLDING 0\n")
+  readings = List.filled_by(1500, i => "READ v A {1 + i} 0 0\n").join("")
+  caller = net.connect("127.0.0.1", port)
+  caller.add(readings + "READ v B 1 1 1\nCLOSE v")
+  match ending {
+    :close => Net.close(caller)
+    :reset => net.reset(caller)
+  }
+
+  wait_for_reply(client, "STATUS v\n", "OK WAITING 0\n")
+  exchange(client, "CLOSE v\n", "OK\n")
+}
+
+// A caller that closes only its sending side still gets every reply.
+fn half_close_after_empty_lines(port: net.Port) {
+  caller = net.connect("127.0.0.1", port)
+  caller.add("\n".repeat(30_000) + "STATUS")
+  Net.shutdown(caller)
+  var replies = ""
+  while caller.next() is some(bytes) { replies.add(bytes.utf8_lossy()) }
+  if replies != "ERR UNKNOWN\n".repeat(30_000) { panic("got {replies.size} bytes of replies") }
 }
 
 // The names are as long as they may be.
@@ -74,6 +105,17 @@ fn exchange(client: net.Conn, requests: Str, expected: Str) {
   client.add(requests)
   replies = receive(client, expected.count("\n"))
   if replies != expected { panic("expected {expected}, but got {replies}") }
+}
+
+// Repeats the request for up to 20 seconds, until it gets the expected reply.
+fn wait_for_reply(client: net.Conn, request: Str, expected: Str) {
+  for _ in 0..2000 {
+    client.add(request)
+    if receive(client, 1) == expected { return }
+    _ = tasks.sleep(10ms)
+  }
+
+  exchange(client, request, expected)
 }
 
 fn receive(client: net.Conn, line_count: Int) -> Text {
