@@ -26,10 +26,44 @@ pub fn Creamery.handle(edit self, request: Request) -> Reply {
     other == request.name or @vats.get(other) == (old @vats).get(other)
   }
 
+  spec before = (old @vats).get(request.name)
+
+  // OPEN never replaces a vat. If there's room, it adds one with the given limits and no readings.
+  claim if request.action is :open(limits) {
+    if before is not none {
+      result == :refused(:exists)
+    } else if (old @vats).size() == 64 {
+      result == :refused(:full)
+    } else {
+      result == :status(:waiting, 0)
+        and @vats.get(request.name) is some(opened)
+        and vat.is_fresh(opened, limits)
+    }
+  }
+
+  // Any other request needs its vat to be open.
+  claim if request.action is not :open(_) and before is none { result == :refused(:no_vat) }
+
   // READ and RENNET keep the record that the step function gives, and answer with its reply.
-  claim if request.action is :step(event) and (old @vats).get(request.name) is some(found) {
+  claim if request.action is :step(event) and before is some(found) {
     @vats.get(request.name) == vat.step(found, event).0 and result == vat.step(found, event).1
   }
+
+  // STATUS reports the vat's own phase and `held`.
+  claim if request.action is :status and before is some(found) { vat.reports(result, found) }
+
+  // CLOSE deletes the vat, in any phase, which frees its name and its place.
+  claim if request.action is :close and before is not none {
+    result == :closed and @vats.get(request.name) is none and @vats.size() == (old @vats).size() - 1
+  }
+
+  // The harm: nothing but CLOSE undoes a grant, so one batch can't get rennet twice.
+  claim if before is some(found) and vat.has_rennet(found) and request.action is not :close {
+    @vats.get(request.name) == found and (request.action is :status or result is :refused(_))
+  }
+
+  // The library's table panics if memory is short, or if it's edited outside a change.
+  claim never panics except [Table.put, Table.remove]
 
   match request.action {
     :open(limits) => @open(request.name, limits)

@@ -33,8 +33,7 @@ pub type Vat { limits: Limits, a: Track = :unread, b: Track = :unread, is_rennet
   claim if @is_renneted { runs_cover_a_hold(@a, @b, @limits.hold) }
 
 pub fn Vat.new(limits: Limits) -> Vat {
-  claim result.limits == limits and result.a is :unread and result.b is :unread
-  claim not result.is_renneted
+  claim is_fresh(result, limits)
 
   Vat { limits }
 }
@@ -89,7 +88,7 @@ pub fn step(vat: Vat, event: Event) -> (Vat, Reply) {
 }
 
 pub fn Vat.status(self) -> Reply {
-  claim result is :status(phase, held) and phase == phase_by_r5(self) and held == held_by_r4(self)
+  claim reports(result, self)
 
   :status(@phase(), @held())
 }

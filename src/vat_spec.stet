@@ -2,6 +2,12 @@
 // judge, so that one slip can't change both.
 part of vat
 
+pub spec fn is_fresh(vat: Vat, limits: Limits) -> Bool {
+  vat.limits == limits and vat.a is :unread and vat.b is :unread and not vat.is_renneted
+}
+
+pub spec fn has_rennet(vat: Vat) -> Bool { vat.is_renneted }
+
 spec fn track_of(vat: Vat, probe: Probe) -> Track {
   match probe {
     :a => vat.a
@@ -55,6 +61,10 @@ spec fn phase_by_r5(vat: Vat) -> Phase {
   } else {
     :waiting
   }
+}
+
+pub spec fn reports(reply: Reply, vat: Vat) -> Bool {
+  reply is :status(phase, held) and phase == phase_by_r5(vat) and held == held_by_r4(vat)
 }
 
 spec fn r6_allows(vat: Vat, time: Int) -> Bool {
