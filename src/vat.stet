@@ -1,5 +1,5 @@
 // One vat's record and its rules. R1 to R6 and P1 to P3 are the lines of SPEC.md.
-part vat_spec
+part vat_spec, vat_history
 
 import ./reply { Phase, Refusal, Reply }
 
@@ -28,7 +28,16 @@ data Run { start: Time, latest: Time } where start <= latest
 type Track = unread | bad(latest: Time) | good(Run)
 
 // `held` isn't stored. It freezes because a renneted vat takes no more readings.
-pub type Vat { limits: Limits, a: Track = :unread, b: Track = :unread, is_renneted: Bool = false }
+pub type Vat {
+  limits: Limits,
+  a: Track = :unread,
+  b: Track = :unread,
+  is_renneted: Bool = false,
+  history: ProofOnly<List<Reading>> = proof_only([]),  // Every accepted reading. It isn't built.
+}
+  // What's kept of each probe is true of all the readings that it has given.
+  claim stands_for(@a, :a, @history, @limits) and stands_for(@b, :b, @history, @limits)
+
   // No vat is ever renneted without a whole hold that both probes' runs cover.
   claim if @is_renneted { runs_cover_a_hold(@a, @b, @limits.hold) }
 
@@ -53,7 +62,9 @@ pub fn step(vat: Vat, event: Event) -> (Vat, Reply) {
   claim if result.1 is :refused(_) { result.0 == vat }
 
   // P3: on an unrenneted vat, a bad reading that obeys R2 gives WAITING with `held` 0.
-  claim if event is :reading(reading) and can_take(vat, reading) and not is_good(vat, reading) {
+  claim if event is :reading(reading)
+      and can_take(vat, reading)
+      and not is_good(vat.limits, reading) {
     result.1 == :status(:waiting, 0) and track_of(result.0, reading.probe) == :bad(reading.time)
   }
 
@@ -61,10 +72,17 @@ pub fn step(vat: Vat, event: Event) -> (Vat, Reply) {
   claim if event is :reading(reading) { (result.1 is not :refused(_)) == can_take(vat, reading) }
 
   // R3: a good reading continues its probe's run, or else starts one.
-  claim if event is :reading(reading) and can_take(vat, reading) and is_good(vat, reading) {
+  claim if event is :reading(reading) and can_take(vat, reading) and is_good(vat.limits, reading) {
     track_of(result.0, reading.probe) is :good(run)
       and run.latest == reading.time
       and run.start == start_by_r3(vat, reading)
+  }
+
+  // The history gains each accepted reading, and nothing else.
+  claim if event is :reading(reading) and result.1 is not :refused(_) {
+    result.0.history == vat.history + [reading]
+  } else {
+    result.0.history == vat.history
   }
 
   // Nobody gets rennet twice, or without asking.
@@ -100,6 +118,7 @@ fn Vat.record(self, reading: Reading) -> (Vat, Reply) {
   edit track = if reading.probe is :a { next.a } else { next.b }
   if track.latest() is some(latest) and reading.time <= latest { return (self, :refused(:order)) }
   track = track.after(reading, @limits)
+  next.history = proof_only(@history + [reading])
   (next, next.status())
 }
 

@@ -3,7 +3,11 @@
 part of vat
 
 pub spec fn is_fresh(vat: Vat, limits: Limits) -> Bool {
-  vat.limits == limits and vat.a is :unread and vat.b is :unread and not vat.is_renneted
+  vat.limits == limits
+    and vat.a is :unread
+    and vat.b is :unread
+    and not vat.is_renneted
+    and vat.history.size == 0
 }
 
 pub spec fn has_rennet(vat: Vat) -> Bool { vat.is_renneted }
@@ -16,11 +20,11 @@ spec fn track_of(vat: Vat, probe: Probe) -> Track {
 }
 
 // R1
-spec fn is_good(vat: Vat, reading: Reading) -> Bool {
-  reading.ph >= vat.limits.ph_low
-    and reading.ph <= vat.limits.ph_high
-    and reading.temperature >= vat.limits.temperature_low
-    and reading.temperature <= vat.limits.temperature_high
+spec fn is_good(limits: Limits, reading: Reading) -> Bool {
+  reading.ph >= limits.ph_low
+    and reading.ph <= limits.ph_high
+    and reading.temperature >= limits.temperature_low
+    and reading.temperature <= limits.temperature_high
 }
 
 spec fn obeys_r2(vat: Vat, reading: Reading) -> Bool {
