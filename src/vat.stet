@@ -1,5 +1,5 @@
 // One vat's record and its rules. R1 to R6 and P1 to P3 are the lines of SPEC.md.
-part vat_spec, vat_history
+part vat_spec, vat_history, vat_proofs
 
 import ./reply { Phase, Refusal, Reply }
 
@@ -58,6 +58,13 @@ pub fn step(vat: Vat, event: Event) -> (Vat, Reply) {
     }
   }
 
+  // Rules 1 to 3 of NOTES.md, on the readings themselves and not on the runs: a vat gets rennet
+  // exactly when it hasn't had any, and its history shows a whole hold that has lasted until now.
+  claim if event is :rennet(time) {
+    (result.1 is not :refused(_))
+      == (not vat.is_renneted and shows_a_hold(vat.history, vat.limits, time))
+  }
+
   // P2: a refusal gives back the record that it took.
   claim if result.1 is :refused(_) { result.0 == vat }
 
@@ -98,6 +105,7 @@ pub fn step(vat: Vat, event: Event) -> (Vat, Reply) {
   claim result.1 is :refused(_) or result.1 == result.0.status()
   claim never panics
 
+  proof if event is :rennet(time) { r6_is_a_hold(vat, time) }
   if vat.is_renneted { return (vat, :refused(:done)) }
   match event {
     :reading(reading) => vat.record(reading)

@@ -1,6 +1,35 @@
-// What a vat's stored tracks say about its history, which is every reading that it has accepted.
+// The rules in terms of a vat's history, which is every reading that it has accepted.
 part of vat
 
+// What the cheesemaker relies on, stated without runs, `held` or phases: no reading is later than
+// `now`, and there's a time since which both probes have kept within the limits for a whole hold.
+spec fn shows_a_hold(history: [Reading], limits: Limits, now: Int) -> Bool {
+  has_none_after(now, history)
+    and (any began in 0..now {
+      has_held(began, now, :a, history, limits) and has_held(began, now, :b, history, limits)
+    })
+}
+
+spec fn has_none_after(time: Int, history: [Reading]) -> Bool {
+  every reading in history { reading.time <= time }
+}
+
+// The probe has reported at the hold's end or later, and vouches for every second until now.
+spec fn has_held(began: Int, now: Int, probe: Probe, history: [Reading], limits: Limits) -> Bool {
+  has_reading_in(began + limits.hold, now, probe, history)
+    and every second in began..now { vouches_for(second, probe, history, limits) }
+}
+
+// At `second` the probe had a good reading less than a gap old, and it has had no bad one since.
+spec fn vouches_for(second: Int, probe: Probe, history: [Reading], limits: Limits) -> Bool {
+  any reading in history {
+    reading.probe == probe
+      and second - limits.gap < reading.time <= second
+      and not has_bad_since(reading.time, probe, history, limits)
+  }
+}
+
+// What a stored track says about the history.
 spec fn stands_for(track: Track, probe: Probe, history: [Reading], limits: Limits) -> Bool {
   match track {
     :unread => every reading in history { reading.probe != probe }

@@ -1,0 +1,61 @@
+// Why R6, which looks only at the stored runs, agrees with the history.
+part of vat
+
+proof fn r6_is_a_hold(vat: Vat, now: Int) {
+  claim r6_allows(vat, now) == (not vat.is_renneted and shows_a_hold(vat.history, vat.limits, now))
+
+  if vat.a is :good(a) and vat.b is :good(b) and r6_allows(vat, now) {
+    began = max(a.start, b.start)
+    run_has_held(a, began, now, :a, vat.history, vat.limits)
+    run_has_held(b, began, now, :b, vat.history, vat.limits)
+  }
+
+  prove every began in 0..now {
+    if has_none_after(now, vat.history)
+        and has_held(began, now, :a, vat.history, vat.limits)
+        and has_held(began, now, :b, vat.history, vat.limits) {
+      covers(vat.a, began, now, vat.limits) and covers(vat.b, began, now, vat.limits)
+    }
+  } by {
+    hold_is_in_run(vat.a, began, now, :a, vat.history, vat.limits)
+    hold_is_in_run(vat.b, began, now, :b, vat.history, vat.limits)
+  }
+}
+
+// The track is a fresh run that covers the hold from `began`.
+spec fn covers(track: Track, began: Int, now: Int, limits: Limits) -> Bool {
+  track is :good(run)
+    and run.start <= began
+    and began + limits.hold <= run.latest
+    and now <= run.latest + limits.gap
+}
+
+proof fn run_has_held(
+  run: Run,
+  began: Int,
+  now: Int,
+  probe: Probe,
+  history: [Reading],
+  limits: Limits,
+) {
+  require stands_for(:good(run), probe, history, limits)
+  require covers(:good(run), began, now, limits) and run.latest <= now
+  claim has_held(began, now, probe, history, limits)
+}
+
+proof fn hold_is_in_run(
+  track: Track,
+  began: Int,
+  now: Int,
+  probe: Probe,
+  history: [Reading],
+  limits: Limits,
+) {
+  require stands_for(track, probe, history, limits)
+  require has_held(began, now, probe, history, limits) and has_none_after(now, history)
+  claim covers(track, began, now, limits)
+
+  prove vouches_for(now - 1, probe, history, limits)
+
+  if track is :good(run) { prove not vouches_for(run.start - 1, probe, history, limits) }
+}
