@@ -4,12 +4,14 @@ part of vat
 proof fn r6_is_a_hold(vat: Vat, now: Int) {
   claim r6_allows(vat, now) == (not vat.is_renneted and shows_a_hold(vat.history, vat.limits, now))
 
+  // If R6 allows rennet, both probes have held since the later run started.
   if vat.a is :good(a) and vat.b is :good(b) and r6_allows(vat, now) {
     began = max(a.start, b.start)
     run_has_held(a, began, now, :a, vat.history, vat.limits)
     run_has_held(b, began, now, :b, vat.history, vat.limits)
   }
 
+  // And any hold that the history shows lies within both runs.
   prove every began in 0..now {
     if has_none_after(now, vat.history)
         and has_held(began, now, :a, vat.history, vat.limits)
@@ -55,7 +57,9 @@ proof fn hold_is_in_run(
   require has_held(began, now, probe, history, limits) and has_none_after(now, history)
   claim covers(track, began, now, limits)
 
+  // The last second makes the run fresh.
   prove vouches_for(now - 1, probe, history, limits)
 
+  // No hold reaches back across the break before the run.
   if track is :good(run) { prove not vouches_for(run.start - 1, probe, history, limits) }
 }
