@@ -65,6 +65,9 @@ pub fn step(vat: Vat, event: Event) -> (Vat, Reply) {
       == (not vat.is_renneted and shows_a_hold(vat.history, vat.limits, time))
   }
 
+  // A refusal gives the first of the spec's failures that applies.
+  claim if result.1 is :refused(refusal) { first_failure(vat, event) == refusal }
+
   // P2: a refusal gives back the record that it took.
   claim if result.1 is :refused(_) { result.0 == vat }
 

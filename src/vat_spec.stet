@@ -79,6 +79,19 @@ spec fn r6_allows(vat: Vat, time: Int) -> Bool {
     and 0 <= time - b.latest <= vat.limits.gap
 }
 
+// Failures 9 to 12.
+spec fn first_failure(vat: Vat, event: Event) -> Refusal? {
+  if vat.is_renneted { return :done }
+  match event {
+    :reading(reading) => if obeys_r2(vat, reading) { none } else { :order }
+    :rennet(time) => {
+      if not has_none_after(time, vat.history) { return :order }
+      if phase_by_r5(vat) is :waiting | :holding { return :not_ready }
+      if r6_allows(vat, time) { none } else { :stale }
+    }
+  }
+}
+
 // What the cheesemaker relies on, stated without `held` or the phases: each run went on for a whole
 // hold after both had begun.
 spec fn runs_cover_a_hold(track_a: Track, track_b: Track, hold: Int) -> Bool {
