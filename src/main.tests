@@ -3,6 +3,7 @@
 import net
 import tasks
 import server/scenarios { checkpoint, close, kill, send_sigterm, start, wait, write_bytes }
+import ./batches
 import ./model { Model }
 import ./sessions
 
@@ -267,4 +268,18 @@ test "P4: a long session that gets every kind of reply matches the model" with s
   expect kinds.keys().sorted().join(" ")
     == "DONE EXISTS FULL HOLDING MALFORMED MISSING NOT_READY NO_VAT OK ORDER RANGE READY RENNETED "
       + "STALE TOO_LONG UNKNOWN WAITING"
+}
+
+test "P4: batches with any limits, hold, gap and times match the model" (seed: u64) with scenarios {
+  compare_with_model(batches.make_up(seed, 10))
+}
+
+test "P4: batches that reach the edges of the longest hold match the model" with scenarios {
+  lines = batches.make_up(1, 200)
+  compare_with_model(lines)
+
+  var reference = Model(), replies = Set<Text>()
+  for line in lines { replies.add(reference.answer(line)) }
+  edges = ["OK HOLDING 86399", "OK READY 86400", "OK RENNETED 86400", "ERR STALE", "ERR ORDER"]
+  expect edges.all(edge => replies.has(edge))
 }

@@ -146,7 +146,10 @@ fn ModelVat.status(self) -> Text {
 fn ModelVat.had_safe_hold(self) -> Bool {
   began = min(@run("A")[0], @run("B")[0]) - @hold()
   if @samples.any(sample => sample.time >= began and not sample.is_good) { return false }
-  for second in began..=began + @hold() {
+
+  // A probe can only first go unwatched when the hold begins, or just as a reading gets too old.
+  seconds = @samples.map(sample => sample.time + @gap() + 1) + [began]
+  for second in seconds.filter(each => began <= each <= began + @hold()) {
     for probe in ["A", "B"] {
       is_watched = @samples.any(sample => {
         sample.probe == probe and sample.is_good and second - @gap() <= sample.time <= second
