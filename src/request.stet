@@ -1,4 +1,6 @@
 // Parses a line into a request whose fields are all well formed and in range.
+part request_spec
+
 import ./reply { Refusal }
 import ./vat { Event, Limits, Period, Ph, Probe, Reading, Temperature, Time }
 
@@ -10,6 +12,12 @@ pub type Action = open(Limits) | step(Event) | status | close
 // `line` is all that came before the LF. Each command checks the form of all its fields before the
 // range of any, since MALFORMED wins over RANGE.
 pub fn parse(line: [u8]) -> Request fails Refusal {
+  // A valid line gives the request that it spells, and any other the first failure that applies.
+  claim succeeds == (form_failure(fields_of(line)) is none)
+  claim if succeeds { is_written_as(result, fields_of(line)) }
+  claim if fails refusal { form_failure(fields_of(line)) == refusal }
+  claim never panics
+
   fields = (line.strip_suffix("\r") else line).split(' ').list()
   match fields[0].utf8() else fail Refusal.unknown {
     "OPEN" => parse_open(fields[1..])
@@ -78,9 +86,9 @@ fn check_count(fields: [[u8]], count: Size) {
 }
 
 fn parse_name(field: [u8]) -> Text {
-  is_name = 1 <= field.size <= max_name_size
+  is_valid = 1 <= field.size <= max_name_size
     and field.all(byte => byte.is_letter() or byte.is_digit() or byte == '-')
-  if not is_name { fail Refusal.malformed }
+  if not is_valid { fail Refusal.malformed }
   field.utf8_lossy()
 }
 
