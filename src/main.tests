@@ -1,6 +1,7 @@
 // These tests run the real main on a simulated network and clock, so a wait takes no time and a
 // race can be repeated.
 import net
+import random
 import tasks
 import server/scenarios { checkpoint, close, kill, send_sigterm, start, wait, write_bytes }
 import ./batches
@@ -147,6 +148,17 @@ test "a caller that stops reading is disconnected, after its finished lines are 
   })
 }
 
+test "a caller that's slow to read still gets every reply, in order" with scenarios {
+  with_server(() => {
+    caller = send_bad_reading_after(7000)
+    wait(55s)
+    Net.shutdown(caller)
+    var replies = ""
+    while caller.next() is some(bytes) { replies.add(bytes.utf8_lossy()) }
+    expect replies == "OK READY 60\n".repeat(7000) + "OK WAITING 0\n"
+  })
+}
+
 // With `only: []` there are no faults, and just the order of the tasks changes from run to run.
 test "of callers that race for the last of the 64 places, one gets it" with scenarios {
   with_server(() => {
@@ -282,4 +294,25 @@ test "P4: batches that reach the edges of the longest hold match the model" with
   for line in lines { replies.add(reference.answer(line)) }
   edges = ["OK HOLDING 86399", "OK READY 86400", "OK RENNETED 86400", "ERR STALE", "ERR ORDER"]
   expect edges.all(edge => replies.has(edge))
+}
+
+test "however the bytes are split, each piece gets the replies to the lines that it finishes" (
+  seed: u64,
+) with scenarios {
+  lines = sessions.make_up(seed, 100)
+  text = lines.join("\n") + "\n"
+  with_server(() => {
+    var rng = random.new(seed), reference = Model(), at = 0, finished = 0
+    while at < text.size {
+      piece = text.bytes[at..].first_items(1 + rng.below(if rng.below(4) == 0 { 300 } else { 20 }))
+      at += piece.size
+      var expected = ""
+      for _ in 0..piece.count(byte => byte == '\n') {
+        expected.add(reference.answer(lines[finished]) + "\n")
+        finished += 1
+      }
+
+      expect write_bytes("a", piece, 100ms).bytes() == expected
+    }
+  })
 }
