@@ -148,6 +148,17 @@ test "a caller that stops reading is disconnected, after its finished lines are 
   })
 }
 
+test "a caller that stops reading is disconnected, even if it's partway through a long line"
+    with scenarios {
+  with_server(() => {
+    caller = send_bad_reading_after(7000)
+    caller.add("x".repeat(20_000))
+    wait(65s)
+    expect send("b", "STATUS v1\n") == "OK WAITING 0\n"
+    expect Net.peek(caller) is :broken
+  })
+}
+
 test "a caller that's slow to read still gets every reply, in order" with scenarios {
   with_server(() => {
     caller = send_bad_reading_after(7000)
