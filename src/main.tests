@@ -159,6 +159,31 @@ test "a caller that stops reading is disconnected, even if it's partway through 
   })
 }
 
+type SentSize = Int where 0 <= it <= 20_000
+
+test "wherever a stalled caller's input stops, its finished lines count and it's disconnected" (
+  seed: u64,
+  size: SentSize,
+) with scenarios {
+  // Empty lines back the replies up. The server's reads often end within the very long lines.
+  var rng = random.new(seed), text = "\n".repeat(6000)
+  for line in sessions.make_up(seed, 100) {
+    text.add(line + "\n")
+    if rng.below(20) == 0 { text.add("x".repeat(rng.below(10_000)) + "\n") }
+  }
+
+  sent = text.first_bytes(6000 + size)
+  var reference = Model()
+  for line in sent.cut_last('\n').0.split('\n') { _ = reference.answer(line) }
+  with_server(() => {
+    caller = net.connect("127.0.0.1", scenarios.port)
+    caller.add(sent)
+    wait(65s)
+    expect send("b", "STATUS v1\n") == reference.answer("STATUS v1") + "\n"
+    expect Net.peek(caller) is :broken
+  })
+}
+
 test "a caller that's slow to read still gets every reply, in order" with scenarios {
   with_server(() => {
     caller = send_bad_reading_after(7000)
