@@ -27,6 +27,9 @@ pub fn handle_connection(edit connection: listener.Connection) {
     if takes_replies {
       (outcome, _) = net.write_counted(connection.socket, replies, options.write_timeout)
       takes_replies = outcome is :sent
+
+      // The unread input may end in an unfinished line, which mustn't put off the disconnection.
+      if not takes_replies { connection.idle_timeout = 1s }
     }
   }
 
