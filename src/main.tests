@@ -265,6 +265,20 @@ test "a connection is closed after a minute's silence, and its vat is kept" with
   })
 }
 
+test "a bad reading counts, from a probe that reports only every two minutes" with scenarios {
+  with_server(() => {
+    expect send("probes", "OPEN v1 640 660 300 330 60 300\n") == "OK WAITING 0\n"
+    expect send("probes", "READ v1 A 0 650 310\nREAD v1 A 120 650 310\n")
+      == "OK WAITING 0\n".repeat(2)
+    expect send("probes", "READ v1 B 0 650 310\nREAD v1 B 120 650 310\n")
+      == "OK HOLDING 0\nOK READY 120\n"
+    wait(2m)
+    reply = send("probes", "READ v1 A 240 700 310\n")
+    expect send("panel", "RENNET v1 241\n") == "ERR NOT_READY\n"
+    expect reply == "OK WAITING 0\n"
+  })
+}
+
 test "a web page can't send commands in a request's body" with scenarios {
   with_server(() => {
     path = "x".repeat(each(0, 1000))
