@@ -366,3 +366,20 @@ test "however the bytes are split, each piece gets the replies to the lines that
     }
   })
 }
+
+// No rule of SPEC.md looks at a clock. A pause may come before the first byte, between lines or
+// within one, and may be longer than the longest gap.
+test "however long a caller pauses, and wherever, it gets the model's replies" (seed: u64)
+    with scenarios {
+  lines = sessions.make_up(seed, 20)
+  with_server(() => {
+    var rng = random.new(seed), reference = Model()
+    for line in lines {
+      cut = if rng.below(2) == 0 { 0 } else { rng.below(line.size + 1) }
+      expect write_bytes("a", line.bytes[..cut], 100ms).bytes() == ""
+      if rng.below(4) == 0 { wait(Duration.from_seconds(1 << rng.below(22)), jumps: 2) }
+      expect write_bytes("a", concat([line.bytes[cut..], "\n"]), 100ms).bytes()
+        == reference.answer(line) + "\n"
+    }
+  })
+}
