@@ -1,7 +1,6 @@
 # Notes
 
 ## Open questions about the spec
-- **How long may a connection stay silent?** SPEC.md gives no limit. The server keeps its library's, and closes a connection after 60 seconds without a byte. No vat is affected, but a controller that reports once a minute or less often has to reconnect, or send a STATUS in between. If that won't do, set `idle_timeout` in src/talk.stet.
 - **Should a bad reading that arrives late end a run?** By R2 it gets `ERR ORDER` and changes nothing, so the vat can stay READY although the server was told of a bad reading within the hold. That includes a bad reading in the same second as the probe's latest good one. The server follows the spec.
 - **Should a time far in the future be refused?** It's in range, so it's accepted. That probe's correct readings then get `ERR ORDER`, and so does RENNET, until the vat is closed and opened again.
 - **How much of a batch counts if its caller hangs up without reading the replies?** R7 says every finished line. The server carries out all that reached it, but such a hang-up resets the connection, and TCP then drops whatever the caller's own system hadn't sent yet, as happens past some 64 KB. Systems other than Linux may drop what the server hadn't read, too. A controller that has to be sure should read its replies before it closes.
@@ -15,6 +14,7 @@
 6. What happens to one vat never changes another.
 7. Every finished line gets exactly one reply, in order, and an unfinished line does nothing.
 8. A finished line that has reached the server is carried out, even if its caller is no longer there for the reply.
+9. A caller may be silent for as long as it likes, even within a line, and keeps its connection.
 
 ## Other rules that a user would notice
 - A CR before the LF counts toward a line's 256 bytes.
@@ -22,6 +22,6 @@
 - A bad reading counts as its probe's latest reading, both for R2 and for RENNET's ORDER.
 - A connection that begins as HTTP, TLS or STUN does is closed without a reply, where the spec would give UNKNOWN. That keeps a web page in a browser on the same machine from sending commands.
 - A caller that reads none of its replies for 60 seconds, once they have backed up, gets no more replies, and is disconnected as soon as the lines that it has sent are carried out.
-- A new caller is disconnected when the machine has no room for another connection.
-- The clock is read only for the connections' timeouts and the log. No reply depends on it.
+- When the machine has no room for another connection, a new caller takes the place of one that has yet to finish its first line, or else is disconnected. That's the only exception to rule 9, so a controller that leaks connections can keep new callers out until it exits.
+- The clock is read only for the log, a shutdown, a full server and a caller that stops reading. What a reply says never depends on it.
 - The server prints `listening on 127.0.0.1:PORT` when it's ready. It exits with 2 if PORT is missing or invalid, with 1 if it can't listen, and with 0 after SIGTERM or SIGINT.

@@ -19,7 +19,7 @@ It listens on 127.0.0.1, with no sign-in, and keeps its vats only in memory. Try
     ask READ v1 B 60 650 310            # OK READY 60
     ask RENNET v1 60                    # OK RENNETED 60
 
-A connection that's silent for 60 seconds is closed, and its vats are kept. NOTES.md has the other choices that the spec left open.
+A connection stays open however long it's silent. NOTES.md has the choices that the spec left open.
 
 ## What's proved
 Of the step function in src/vat.stet, for every vat record and every in-range READ or RENNET:
@@ -50,8 +50,8 @@ Of the parser in src/request.stet, for every line:
 The proofs stop at one line and one request. None covers src/talk.stet or src/main.stet, which join these parts to the network, or the text of a reply.
 
 ## What's only tested
-- Cutting the input into lines, TOO_LONG, the text of the replies, and that each finished line gets one reply, in order, however the bytes are split and if its caller is slow to read.
+- Cutting the input into lines, TOO_LONG, the text of the replies, and that each finished line gets one reply, in order, however the bytes are split, however long its caller pauses, and if it's slow to read.
 - Replies to made-up sessions match a model that keeps every reading (P4). Some sessions are busy and have damaged lines, and others take their limits, holds, gaps and times from the whole of their ranges. At each grant, the test also checks the readings themselves for an uninterrupted hold.
 - Requests take effect one at a time. Of simultaneous RENNETs exactly one is granted (P5), both on a simulated network and with 200 real connections.
 - The finished lines that reach the server are carried out if their caller hangs up or stops reading, and an unfinished line isn't (R7). NOTES.md says what TCP itself may lose.
-- Restarts and timeouts. test/run.stet also gives the built server 64 vats, a 64 MiB line and a day's readings.
+- Restarts, and that a caller that stops reading is disconnected. test/run.stet also gives the built server 64 vats, a 64 MiB line and a day's readings.

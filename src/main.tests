@@ -254,17 +254,6 @@ test "a vat outlasts its caller's connection, but not a restart" with scenarios 
   })
 }
 
-test "a connection is closed after a minute's silence, and its vat is kept" with scenarios {
-  with_server(() => {
-    hold_v1_for_50_seconds()
-    wait(55s)
-    expect send("a", "STATUS v1\n") == "OK HOLDING 50\n"
-    wait(65s)
-    expect write_bytes("a", "", 1s).is_closed()
-    expect send("b", "READ v1 A 70 650 310\n") == "OK READY 60\n"
-  })
-}
-
 test "a bad reading counts, from a probe that reports only every two minutes" with scenarios {
   with_server(() => {
     expect send("probes", "OPEN v1 640 660 300 330 60 300\n") == "OK WAITING 0\n"

@@ -12,6 +12,7 @@ const reply_batch_size = 8 << 10  // An empty line's reply is 12 times its size,
 
 pub const options: listener.Options = listener.Options {
   files_per_connection: 0,
+  idle_timeout: forever,  // A reading that's sent after a timeout would be lost, good or bad.
   shutdown_timeout: 4s,
   limits: tasks.Limits { cpu: :per_slice(10s), memory: (1 << 20) + 16 * max_line_size },
 }
