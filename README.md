@@ -33,7 +33,7 @@ Of the step function in src/vat.stet, for every vat record and every in-range RE
 Of all the readings that a vat has accepted since its OPEN, for any limits, hold and gap (src/vat_history.stet):
 - An unrenneted vat gets rennet exactly when both probes have reported through the same whole hold, neither has had a bad reading or a silence longer than the gap from the hold's start until the request, and no reading is later than the request.
 - A stored run covers only good readings, has no silence longer than the gap, and goes back as far as R3 allows.
-- A reading that's refused isn't counted, even a bad one that got ORDER. NOTES.md asks about that. The list of readings exists only in the proofs, so it takes no memory.
+- All times are the ones that callers give. A reading that's refused isn't counted, even a bad one that got ORDER or RANGE. NOTES.md asks about that. The list of readings exists only in the proofs, so it takes no memory.
 
 Of the table of vats in src/creamery.stet, for every parsed request:
 - OPEN gets EXISTS if the vat is there, and otherwise FULL if there are 64. Otherwise it adds a vat with the given limits and no readings. Any other command on an absent vat gets NO_VAT.
