@@ -11,12 +11,13 @@ data Bounds { low: Int, high: Int, largest: Int }
 type Batch { ph: Bounds, temperature: Bounds, hold: Int, gap: Int, start: Int, latest: [Int; 2] }
 
 // Returns lines without their LF.
-pub fn make_up(seed: u64, batch_count: Size) -> List<Text> {
+pub fn make_up(seed: u64, batch_count: Size, has_faults: Bool = false) -> List<Text> {
   var rng = random.new(seed), lines = List<Text>()
   for _ in 0..batch_count {
     var batch = Batch(edit rng)
     lines.push(batch.open())
     for _ in 0..50 {
+      if has_faults and rng.below(25) == 0 { lines.push(batch.fault(edit rng)) }
       lines.push(if rng.below(6) == 0 { batch.rennet(edit rng) } else { batch.read(edit rng) })
     }
 
@@ -52,6 +53,13 @@ fn Batch.read(edit self, edit rng: random.Rng) -> Text {
   time = @next_time(edit rng, @latest[probe])
   @latest[probe] = max(@latest[probe], time)
   "READ v1 {["A", "B"][probe]} {time} {@ph.value(edit rng)} {@temperature.value(edit rng)}"
+}
+
+fn Batch.fault(edit self, edit rng: random.Rng) -> Text {
+  probe = rng.below(2)
+  time = @next_time(edit rng, @latest[probe]) - rng.below(2) * @gap
+  @latest[probe] = max(@latest[probe], time)
+  "FAULT v1 {["A", "B"][probe]} {time}"
 }
 
 fn Batch.next_time(self, edit rng: random.Rng, latest: Int) -> Int {

@@ -44,7 +44,7 @@ pub fn Creamery.handle(edit self, request: Request) -> Reply {
   // Any other request needs its vat to be open.
   claim if request.action is not :open(_) and before is none { result == :refused(:no_vat) }
 
-  // READ and RENNET keep the record that the step function gives, and answer with its reply.
+  // READ, FAULT and RENNET keep the record that the step function gives, and answer with its reply.
   claim if request.action is :step(event) and before is some(found) {
     @vats.get(request.name) == vat.step(found, event).0 and result == vat.step(found, event).1
   }

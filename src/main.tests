@@ -63,6 +63,19 @@ test "the spec's example with a late reading" with scenarios {
   })
 }
 
+test "a controller whose bad reading is refused stops the hold with FAULT" with scenarios {
+  (reading, word) =
+    each(("70 700 310", "ORDER"), ("71 1401 310", "RANGE"), ("71 650 -5", "MALFORMED"))
+  with_server(() => {
+    expect send("b", "FAULT v1 A 70\n") == "ERR NO_VAT\n"
+    hold_v1_for_50_seconds()
+    expect send("a", "READ v1 A 70 650 310\nREAD v1 A {reading}\nSTATUS v1\n")
+      == "OK READY 60\nERR {word}\nOK READY 60\n"
+    expect send("a", "FAULT v1 A 70\n") == "OK WAITING 0\n"
+    expect send("b", "RENNET v1 71\n") == "ERR NOT_READY\n"
+  })
+}
+
 test "callers share the vats, and a failure leaves the connection open" with scenarios {
   with_server(() => {
     expect send("a", "HELLO\n\nOPEN\n{open_v1}")
@@ -221,11 +234,12 @@ test "P5: of simultaneous RENNETs, exactly one is granted" with scenarios {
   })
 }
 
-test "a bad reading that races with RENNET comes wholly before it or after it" with scenarios {
+test "a bad reading or a FAULT that races with RENNET comes wholly before it or after it"
+    with scenarios {
   with_server(() => {
     hold_v1_for_50_seconds()
     expect send("a", "READ v1 A 70 650 310\n") == "OK READY 60\n"
-    lines = ["READ v1 A 71 0 0\n", "RENNET v1 71\n"]
+    lines = [each("READ v1 A 71 0 0\n", "FAULT v1 A 0\n"), "RENNET v1 71\n"]
     replies = simulate(only: [], () => tasks.map_index(2, i => send("caller-{i}", lines[i])))
     outcome = replies.join("") + send("a", "STATUS v1\n")
     expect outcome == "OK WAITING 0\nERR NOT_READY\nOK WAITING 0\n"
@@ -322,7 +336,7 @@ test "P4: a long session that gets every kind of reply matches the model" with s
 }
 
 test "P4: batches with any limits, hold, gap and times match the model" (seed: u64) with scenarios {
-  compare_with_model(batches.make_up(seed, 10))
+  compare_with_model(batches.make_up(seed, 10, has_faults: each(false, true)))
 }
 
 test "P4: batches that reach the edges of the longest hold match the model" with scenarios {

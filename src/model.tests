@@ -27,6 +27,7 @@ pub fn Model.answer(edit self, line: Str) -> Text {
   edit vat = @vats.get(name) else return "ERR NO_VAT"
   match command {
     "READ" => vat.read(fields[2], number(fields[3]), number(fields[4]), number(fields[5]))
+    "FAULT" => vat.fault(fields[2], number(fields[3]))
     "RENNET" => vat.rennet(number(fields[2]))
     "CLOSE" => {
       _ = @vats.swap_remove(name)
@@ -42,6 +43,7 @@ fn fields_of(command: Str) -> List<Field>? {
   kinds: List<Field> = match command {
     "OPEN" => [:vat, :ph, :ph, :temperature, :temperature, :period, :period]
     "READ" => [:vat, :probe, :time, :ph, :temperature]
+    "FAULT" => [:vat, :probe, :time]
     "RENNET" => [:vat, :time]
     "STATUS" | "CLOSE" => [:vat]
     else => return none
@@ -99,6 +101,17 @@ fn ModelVat.read(edit self, probe: Str, time: Int, ph: Int, temperature: Int) ->
   if @samples.any(sample => sample.probe == probe and sample.time >= time) { return "ERR ORDER" }
   is_good = @limits[0] <= ph <= @limits[1] and @limits[2] <= temperature <= @limits[3]
   @samples.push(Sample { probe, time, is_good })
+  @status()
+}
+
+fn ModelVat.fault(edit self, probe: Str, time: Int) -> Text {
+  if @frozen_held is not none { return "ERR DONE" }
+  var date = time
+  for sample in @samples {
+    if sample.probe == probe { date = max(date, sample.time) }
+  }
+
+  @samples.push(Sample { probe, time: date, is_good: false })
   @status()
 }
 

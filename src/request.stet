@@ -22,6 +22,7 @@ pub fn parse(line: [u8]) -> Request fails Refusal {
   match fields[0].utf8() else fail Refusal.unknown {
     "OPEN" => parse_open(fields[1..])
     "READ" => parse_read(fields[1..])
+    "FAULT" => parse_fault(fields[1..])
     "RENNET" => parse_rennet(fields[1..])
     "STATUS" => Request { name: parse_name_alone(fields[1..]), action: :status }
     "CLOSE" => Request { name: parse_name_alone(fields[1..]), action: :close }
@@ -63,14 +64,21 @@ fn reading_in_range(probe: Probe, numbers: [Size]) -> Reading? {
   time = try Time.of(numbers[0])
   ph = try Ph.of(numbers[1])
   temperature = try Temperature.of(numbers[2])
-  Reading { probe, time, ph, temperature }
+  Reading { probe, time, value: :measured(ph, temperature) }
+}
+
+fn parse_fault(fields: [[u8]]) -> Request {
+  check_count(fields, 3)
+  name = parse_name(fields[0])
+  probe = parse_probe(fields[1])
+  reading = Reading { probe, time: parse_time(fields[2]), value: :fault }
+  Request { name, action: :step(:reading(reading)) }
 }
 
 fn parse_rennet(fields: [[u8]]) -> Request {
   check_count(fields, 2)
   name = parse_name(fields[0])
-  time = Time.of(parse_number(fields[1])) else fail Refusal.range
-  Request { name, action: :step(:rennet(time)) }
+  Request { name, action: :step(:rennet(parse_time(fields[1]))) }
 }
 
 fn parse_name_alone(fields: [[u8]]) -> Text {
@@ -99,6 +107,9 @@ fn parse_probe(field: [u8]) -> Probe {
     else => fail Refusal.malformed
   }
 }
+
+// This checks the range too, so it's only for a command's last field.
+fn parse_time(field: [u8]) -> Time { Time.of(parse_number(field)) else fail Refusal.range }
 
 // A number that's too large for a Size is still well formed. It comes back as the largest Size,
 // which is outside every field's range.

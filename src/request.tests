@@ -75,7 +75,7 @@ test "STATUS and CLOSE take just a name" {
 
 test "READ takes a probe, a time, a pH and a temperature" {
   (letter, probe) = each(("A", Probe.a), ("B", Probe.b))
-  reading = Reading { probe, time: 9_999_999_999, ph: 1400, temperature: 1000 }
+  reading = Reading { probe, time: 9_999_999_999, value: :measured(1400, 1000) }
   expect parse("READ v1 {letter} 9999999999 1400 1000")
     == Request { name: "v1", action: :step(:reading(reading)) }
 }
@@ -85,6 +85,20 @@ test "READ's failures come in the spec's order" {
   expect parse("READ v1 {each("a", "C", "AB", "")} 0 9999 0") fails :malformed
   expect parse("READ v1 A 10000000000 0 {each("x", "", "0 0")}") fails :malformed
   expect parse("READ v1 A {each("10000000000 0 0", "0 1401 0", "0 0 1001")}") fails :range
+}
+
+test "FAULT takes a probe and a time" {
+  (letter, probe) = each(("A", Probe.a), ("B", Probe.b))
+  reading = Reading { probe, time: 9_999_999_999, value: :fault }
+  expect parse("FAULT v1 {letter} 09999999999")
+    == Request { name: "v1", action: :step(:reading(reading)) }
+}
+
+test "FAULT's failures come in the spec's order" {
+  expect parse("FAULT v_1 C") fails :missing
+  expect parse("FAULT {each("v_1 A", "v1 a", "v1 AB", "v1 ")} 10000000000") fails :malformed
+  expect parse("FAULT v1 A {each("", "-1", "0 ", "0 650 310")}") fails :malformed
+  expect parse("FAULT v1 A 10000000000") fails :range
 }
 
 test "RENNET takes a time" {

@@ -9,6 +9,7 @@ spec fn form_failure(fields: [[u8]]) -> Refusal? {
   rest = fields[1..]
   if command == "OPEN".bytes { return open_failure(rest) }
   if command == "READ".bytes { return read_failure(rest) }
+  if command == "FAULT".bytes { return fault_failure(rest) }
   if command == "RENNET".bytes { return rennet_failure(rest) }
   if command == "STATUS".bytes or command == "CLOSE".bytes { return name_failure(rest) }
   :unknown
@@ -33,6 +34,13 @@ spec fn read_failure(fields: [[u8]]) -> Refusal? {
   if is_in_range { none } else { :range }
 }
 
+spec fn fault_failure(fields: [[u8]]) -> Refusal? {
+  if fields.size < 3 { return :missing }
+  if fields.size > 3 or not is_name(fields[0]) or not is_number(fields[2]) { return :malformed }
+  if fields[1] != "A".bytes and fields[1] != "B".bytes { return :malformed }
+  if value(fields[2]) <= 9_999_999_999 { none } else { :range }
+}
+
 spec fn rennet_failure(fields: [[u8]]) -> Refusal? {
   if fields.size < 2 { return :missing }
   if fields.size > 2 or not is_name(fields[0]) or not is_number(fields[1]) { return :malformed }
@@ -55,12 +63,16 @@ spec fn is_written_as(request: Request, fields: [[u8]]) -> Bool {
       and limits.temperature_high == value(fields[5])
       and limits.hold == value(fields[6])
       and limits.gap == value(fields[7])
-    :step(:reading(reading)) => fields[0] == "READ".bytes
-      and fields.size == 6
+    :step(:reading(reading)) => fields.size >= 4
       and (reading.probe is :a) == (fields[2] == "A".bytes)
       and reading.time == value(fields[3])
-      and reading.ph == value(fields[4])
-      and reading.temperature == value(fields[5])
+      and match reading.value {
+        :measured(ph, temperature) => fields[0] == "READ".bytes
+          and fields.size == 6
+          and ph == value(fields[4])
+          and temperature == value(fields[5])
+        :fault => fields[0] == "FAULT".bytes and fields.size == 4
+      }
     :step(:rennet(time)) =>
       fields[0] == "RENNET".bytes and fields.size == 3 and time == value(fields[2])
     :status => fields[0] == "STATUS".bytes

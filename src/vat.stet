@@ -1,4 +1,4 @@
-// One vat's record and its rules. R1 to R6 and P1 to P3 are the lines of SPEC.md.
+// One vat's record and its rules. R1, P1 and the like are the lines of SPEC.md.
 part vat_spec, vat_history, vat_proofs
 
 import ./reply { Phase, Refusal, Reply }
@@ -18,7 +18,10 @@ pub data Limits {
 } where ph_low <= ph_high and temperature_low <= temperature_high
 
 pub type Probe = a | b
-pub data Reading { probe: Probe, time: Time, ph: Ph, temperature: Temperature }
+
+// A FAULT counts as a bad reading in every rule (R8), so it's a kind of reading.
+pub type Value = measured(ph: Ph, temperature: Temperature) | fault
+pub data Reading { probe: Probe, time: Time, value: Value }
 pub type Event = reading(Reading) | rennet(time: Time)
 
 // An unbroken series of one probe's good readings, by the times of its first and its latest.
@@ -71,14 +74,17 @@ pub fn step(vat: Vat, event: Event) -> (Vat, Reply) {
   // P2: a refusal gives back the record that it took.
   claim if result.1 is :refused(_) { result.0 == vat }
 
-  // P3: on an unrenneted vat, a bad reading that obeys R2 gives WAITING with `held` 0.
+  // P3 and R8: on an unrenneted vat, a FAULT or a bad reading that obeys R2 gives WAITING with
+  // `held` 0.
   claim if event is :reading(reading)
       and can_take(vat, reading)
       and not is_good(vat.limits, reading) {
-    result.1 == :status(:waiting, 0) and track_of(result.0, reading.probe) == :bad(reading.time)
+    result.1 == :status(:waiting, 0)
+      and track_of(result.0, reading.probe) == :bad(date_by_r8(vat, reading))
   }
 
-  // R2: an unrenneted vat accepts a reading exactly when it's later than its probe's latest.
+  // R2: an unrenneted vat accepts any FAULT, and just the READs that are later than their probe's
+  // latest reading.
   claim if event is :reading(reading) { (result.1 is not :refused(_)) == can_take(vat, reading) }
 
   // R3: a good reading continues its probe's run, or else starts one.
@@ -88,9 +94,9 @@ pub fn step(vat: Vat, event: Event) -> (Vat, Reply) {
       and run.start == start_by_r3(vat, reading)
   }
 
-  // The history gains each accepted reading, and nothing else.
+  // The history gains each accepted reading, with its date, and nothing else.
   claim if event is :reading(reading) and result.1 is not :refused(_) {
-    result.0.history == vat.history + [reading]
+    result.0.history == vat.history + [Reading { ..reading, time: date_by_r8(vat, reading) }]
   } else {
     result.0.history == vat.history
   }
@@ -122,12 +128,13 @@ pub fn Vat.status(self) -> Reply {
   :status(@phase(), @held())
 }
 
-fn Vat.record(self, reading: Reading) -> (Vat, Reply) {
+fn Vat.record(self, sent: Reading) -> (Vat, Reply) {
   require not @is_renneted
 
   var next = self
-  edit track = if reading.probe is :a { next.a } else { next.b }
-  if track.latest() is some(latest) and reading.time <= latest { return (self, :refused(:order)) }
+  edit track = if sent.probe is :a { next.a } else { next.b }
+  date = track.date(sent) else return (self, :refused(:order))
+  reading = Reading { ..sent, time: date }
   track = track.after(reading, @limits)
   next.history = proof_only(@history + [reading])
   (next, next.status())
@@ -159,7 +166,8 @@ fn Vat.held(self) -> Int {
 }
 
 fn Limits.allow(self, reading: Reading) -> Bool {
-  @ph_low <= reading.ph <= @ph_high and @temperature_low <= reading.temperature <= @temperature_high
+  :measured(ph, temperature) = reading.value else return false
+  @ph_low <= ph <= @ph_high and @temperature_low <= temperature <= @temperature_high
 }
 
 fn Track.latest(self) -> Time? {
@@ -176,7 +184,14 @@ fn Track.is_stale(self, time: Time, gap: Period) -> Bool {
   @latest() is some(latest) and time - latest > gap
 }
 
-// Returns the track after a reading that's later than its latest.
+// Returns the time that a reading counts at, or none if it's out of order (R2 and R8).
+fn Track.date(self, reading: Reading) -> Time? {
+  latest = @latest() else return reading.time
+  if reading.time > latest { return reading.time }
+  if reading.value is :fault { latest } else { none }
+}
+
+// Returns the track after a reading that has been given its date.
 fn Track.after(self, reading: Reading, limits: Limits) -> Track {
   if not limits.allow(reading) { return :bad(reading.time) }
   if self is :good(run) and not @is_stale(reading.time, limits.gap) {

@@ -8,12 +8,14 @@ const limits = Limits {
 }
 
 fn good(probe: Probe, time: Time) -> Event {
-  :reading(Reading { probe, time, ph: 650, temperature: 310 })
+  :reading(Reading { probe, time, value: :measured(650, 310) })
 }
 
 fn bad(probe: Probe, time: Time) -> Event {
-  :reading(Reading { probe, time, ph: 661, temperature: 310 })
+  :reading(Reading { probe, time, value: :measured(661, 310) })
 }
+
+fn fault(probe: Probe, time: Time) -> Event { :reading(Reading { probe, time, value: :fault }) }
 
 // Gives the events to a new vat, and returns the reply to the last.
 fn reply_to(events: [Event]) -> Reply {
@@ -31,13 +33,13 @@ fn reply_to(events: [Event]) -> Reply {
 const complete_hold: List<Event> = [good(:a, 10), good(:b, 10), good(:a, 70), good(:b, 70)]
 
 test "a reading at the ends of the limits is good" {
-  reading = Reading { probe: :b, time: 0, ph: each(640, 660), temperature: each(300, 330) }
+  reading = Reading { probe: :b, time: 0, value: :measured(each(640, 660), each(300, 330)) }
   expect reply_to([good(:a, 0), :reading(reading)]) == :status(:holding, 0)
 }
 
 test "a reading just outside a limit is bad" {
   (ph, temperature) = each((639, 310), (661, 310), (650, 299), (650, 331))
-  reading = Reading { probe: :b, time: 0, ph, temperature }
+  reading = Reading { probe: :b, time: 0, value: :measured(ph, temperature) }
   expect reply_to([good(:a, 0), :reading(reading)]) == :status(:waiting, 0)
 }
 
@@ -79,7 +81,7 @@ test "a renneted vat answers DONE, even to what's out of order" {
   expect reply_to(complete_hold + [:rennet(70), late]) == :refused(:done)
 }
 
-// NOTES.md has open questions about these two.
+// The owner has confirmed these two.
 test "a bad reading that's out of order leaves the vat READY" {
   expect reply_to(complete_hold + [bad(:a, each(40, 70)), :rennet(70)]) == :status(:renneted, 60)
 }
@@ -88,4 +90,27 @@ test "a time far in the future blocks rennet" {
   events = complete_hold + [good(:a, 9_999_999_999)]
   expect reply_to(events + [each(good(:a, 71), Event.rennet(71))]) == :refused(:order)
   expect reply_to(events + [:rennet(9_999_999_999)]) == :refused(:not_ready)
+}
+
+test "a FAULT of any time stops the hold, unless the vat has had rennet" {
+  event = fault(each(Probe.all), each(0, 70, 71, 9_999_999_999))
+  expect reply_to([event]) == :status(:waiting, 0)
+  expect reply_to(complete_hold + [event]) == :status(:waiting, 0)
+  expect reply_to(complete_hold + [event, event]) == :status(:waiting, 0)
+  expect reply_to(complete_hold + [:rennet(70), event]) == :refused(:done)
+}
+
+test "a FAULT is dated its own time or its probe's latest, whichever is later" {
+  (time, date) = each((0, 70), (70, 70), (75, 75))
+  events: List<Event> = [good(:b, 0), each(good(:a, 70), bad(:a, 70), fault(:a, 70))]
+  expect reply_to(events + [fault(:a, time), good(:a, date)]) == :refused(:order)
+  expect reply_to(events + [fault(:a, time), good(:a, date + 1)]) == :status(:holding, 0)
+  expect reply_to(events + [fault(:a, time), :rennet(date - 1)]) == :refused(:order)
+  expect reply_to(events + [fault(:a, time), :rennet(date)]) == :refused(:not_ready)
+}
+
+test "after a FAULT, rennet takes a whole new hold" {
+  events = complete_hold + [fault(:a, 0), good(:a, 71), good(:a, 130), good(:b, 130), good(:b, 131)]
+  expect reply_to(events + [:rennet(131)]) == :refused(:not_ready)
+  expect reply_to(events + [good(:a, 131), :rennet(131)]) == :status(:renneted, 60)
 }

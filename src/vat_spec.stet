@@ -21,17 +21,28 @@ spec fn track_of(vat: Vat, probe: Probe) -> Track {
 
 // R1
 spec fn is_good(limits: Limits, reading: Reading) -> Bool {
-  reading.ph >= limits.ph_low
-    and reading.ph <= limits.ph_high
-    and reading.temperature >= limits.temperature_low
-    and reading.temperature <= limits.temperature_high
+  reading.value is :measured(ph, temperature)
+    and ph >= limits.ph_low
+    and ph <= limits.ph_high
+    and temperature >= limits.temperature_low
+    and temperature <= limits.temperature_high
 }
 
+// R2 doesn't bind a FAULT.
 spec fn obeys_r2(vat: Vat, reading: Reading) -> Bool {
-  match track_of(vat, reading.probe) {
+  reading.value is :fault or match track_of(vat, reading.probe) {
     :unread => true
     :bad(latest) => reading.time > latest
     :good(run) => reading.time > run.latest
+  }
+}
+
+spec fn date_by_r8(vat: Vat, reading: Reading) -> Time {
+  if reading.value is not :fault { return reading.time }
+  match track_of(vat, reading.probe) {
+    :unread => reading.time
+    :bad(latest) => max(reading.time, latest)
+    :good(run) => max(reading.time, run.latest)
   }
 }
 
