@@ -18,7 +18,12 @@ pub fn make_up(seed: u64, batch_count: Size, has_faults: Bool = false) -> List<T
     lines.push(batch.open())
     for _ in 0..50 {
       if has_faults and rng.below(25) == 0 { lines.push(batch.fault(edit rng)) }
-      lines.push(if rng.below(6) == 0 { batch.rennet(edit rng) } else { batch.read(edit rng) })
+      if rng.below(6) == 0 {
+        time = batch.rennet_time(edit rng)
+        lines.extend(["WHY v1 {time}", "RENNET v1 {time}"])
+      } else {
+        lines.push(batch.read(edit rng))
+      }
     }
 
     lines.extend(["STATUS v1", "CLOSE v1"])
@@ -76,11 +81,11 @@ fn Batch.next_time(self, edit rng: random.Rng, latest: Int) -> Int {
   if latest < hold_end < time { hold_end } else { time }
 }
 
-fn Batch.rennet(self, edit rng: random.Rng) -> Text {
+fn Batch.rennet_time(self, edit rng: random.Rng) -> Int {
   first_allowed = max(@latest[0], @latest[1])
   last_allowed = min(@latest[0], @latest[1]) + @gap
   times = [first_allowed - 1, first_allowed, last_allowed, last_allowed + 1]
-  "RENNET v1 {times[rng.below(times.size)]}"
+  times[rng.below(times.size)]
 }
 
 fn Bounds.new(edit rng: random.Rng, largest: Int) -> Bounds {

@@ -2,7 +2,7 @@
 import shared_state { SharedState, Table, Visitor }
 import ./reply { Reply }
 import ./request { Request }
-import ./vat { Event, Limits, Vat }
+import ./vat { Event, Limits, Time, Vat }
 
 const max_vats = 64
 
@@ -16,8 +16,8 @@ fn Creamery.visit_tables(edit self, edit visitor: Visitor) { @vats.visit(edit vi
 pub fn new() -> SharedState<Creamery> { shared_state.new(Creamery {}, Creamery.visit_tables) }
 
 pub fn Creamery.handle(edit self, request: Request) -> Reply {
-  // A request that's refused changes no vat, and nor does STATUS.
-  claim if result is :refused(_) or request.action is :status {
+  // A request that's refused changes no vat, and nor do STATUS and WHY.
+  claim if result is :refused(_) or request.action is :status | :why(_) {
     every name: Text { @vats.get(name) == (old @vats).get(name) }
   }
 
@@ -52,6 +52,9 @@ pub fn Creamery.handle(edit self, request: Request) -> Reply {
   // STATUS reports the vat's own phase and `held`.
   claim if request.action is :status and before is some(found) { vat.reports(result, found) }
 
+  // WHY gives the vat's own outlook.
+  claim if request.action is :why(time) and before is some(found) { result == found.why(time) }
+
   // CLOSE deletes the vat, in any phase, which frees its name and its place.
   claim if request.action is :close and before is not none {
     result == :closed and @vats.get(request.name) is none and @vats.size() == (old @vats).size() - 1
@@ -69,6 +72,7 @@ pub fn Creamery.handle(edit self, request: Request) -> Reply {
     :open(limits) => @open(request.name, limits)
     :step(event) => @step(request.name, event)
     :status => @status(request.name)
+    :why(time) => @why(request.name, time)
     :close => @close(request.name)
   }
 }
@@ -91,6 +95,11 @@ fn Creamery.step(edit self, name: Str, event: Event) -> Reply {
 fn Creamery.status(self, name: Str) -> Reply {
   found = @vats.get(name) else return :refused(:no_vat)
   found.status()
+}
+
+fn Creamery.why(self, name: Str, time: Time) -> Reply {
+  found = @vats.get(name) else return :refused(:no_vat)
+  found.why(time)
 }
 
 fn Creamery.close(edit self, name: Str) -> Reply {

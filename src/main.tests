@@ -56,6 +56,17 @@ test "the spec's example, and then a new batch in the same vat" with scenarios {
   })
 }
 
+test "WHY, just before the grant in the spec's example" with scenarios {
+  with_server(() => {
+    expect send("b", "WHY v1 130\n") == "ERR NO_VAT\n"
+    hold_v1_for_50_seconds()
+    expect send("a", "READ v1 A 70 650 310\n") == "OK READY 60\n"
+    expect send("b", "WHY v1 130\n") == "OK GO 70 A,70,GOOD B,70,GOOD\n"
+    expect send("b", "WHY v1 131\n") == "OK STALE 191 A,70,SILENT B,70,SILENT\n"
+    expect send("a", "RENNET v1 130\nWHY v1 130\n") == "OK RENNETED 60\nERR DONE\n"
+  })
+}
+
 test "the spec's example with a late reading" with scenarios {
   with_server(() => {
     hold_v1_for_50_seconds()
@@ -331,8 +342,8 @@ test "P4: a long session that gets every kind of reply matches the model" with s
   }
 
   expect kinds.keys().sorted().join(" ")
-    == "DONE EXISTS FULL HOLDING MALFORMED MISSING NOT_READY NO_VAT OK ORDER RANGE READY RENNETED "
-      + "STALE TOO_LONG UNKNOWN WAITING"
+    == "DONE EXISTS FULL GO HOLDING MALFORMED MISSING NOT_READY NO_VAT OK ORDER RANGE READY "
+      + "RENNETED STALE TOO_LONG UNKNOWN WAITING"
 }
 
 test "P4: batches with any limits, hold, gap and times match the model" (seed: u64) with scenarios {

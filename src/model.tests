@@ -1,7 +1,14 @@
 // A slow model of the whole protocol, for P4. It's written from SPEC.md's words and calls none of
 // the server's code. It keeps every reading, and works the runs out again for each reply.
 
-data Sample { probe: Text, time: Int, is_good: Bool }
+// `words` has the reading's trouble words, apart from SILENT.
+data Sample { probe: Text, time: Int, words: List<Text> }
+
+fn Sample.is_good(self) -> Bool { @words.is_empty() }
+
+fn Sample.trouble(self, is_silent: Bool) -> Text {
+  (if is_silent { ["SILENT"] + @words } else { @words }).join("+")
+}
 
 // `limits` holds OPEN's six numbers, in their order.
 data ModelVat { limits: List<Int>, samples: List<Sample> = [], frozen_held: Int? = none }
@@ -29,6 +36,7 @@ pub fn Model.answer(edit self, line: Str) -> Text {
     "READ" => vat.read(fields[2], number(fields[3]), number(fields[4]), number(fields[5]))
     "FAULT" => vat.fault(fields[2], number(fields[3]))
     "RENNET" => vat.rennet(number(fields[2]))
+    "WHY" => vat.why(number(fields[2]))
     "CLOSE" => {
       _ = @vats.swap_remove(name)
       "OK"
@@ -44,7 +52,7 @@ fn fields_of(command: Str) -> List<Field>? {
     "OPEN" => [:vat, :ph, :ph, :temperature, :temperature, :period, :period]
     "READ" => [:vat, :probe, :time, :ph, :temperature]
     "FAULT" => [:vat, :probe, :time]
-    "RENNET" => [:vat, :time]
+    "RENNET" | "WHY" => [:vat, :time]
     "STATUS" | "CLOSE" => [:vat]
     else => return none
   }
@@ -99,8 +107,12 @@ fn ModelVat.gap(self) -> Int { @limits[5] }
 fn ModelVat.read(edit self, probe: Str, time: Int, ph: Int, temperature: Int) -> Text {
   if @frozen_held is not none { return "ERR DONE" }
   if @samples.any(sample => sample.probe == probe and sample.time >= time) { return "ERR ORDER" }
-  is_good = @limits[0] <= ph <= @limits[1] and @limits[2] <= temperature <= @limits[3]
-  @samples.push(Sample { probe, time, is_good })
+  var words = List<Text>()
+  if ph < @limits[0] { words.push("PH_LOW") }
+  if ph > @limits[1] { words.push("PH_HIGH") }
+  if temperature < @limits[2] { words.push("TEMP_LOW") }
+  if temperature > @limits[3] { words.push("TEMP_HIGH") }
+  @samples.push(Sample { probe, time, words })
   @status()
 }
 
@@ -111,7 +123,7 @@ fn ModelVat.fault(edit self, probe: Str, time: Int) -> Text {
     if sample.probe == probe { date = max(date, sample.time) }
   }
 
-  @samples.push(Sample { probe, time: date, is_good: false })
+  @samples.push(Sample { probe, time: date, words: ["FAULT"] })
   @status()
 }
 
@@ -125,11 +137,27 @@ fn ModelVat.rennet(edit self, time: Int) -> Text {
   @status()
 }
 
+fn ModelVat.why(self, time: Int) -> Text {
+  if @frozen_held is not none { return "ERR DONE" }
+  var trial = copy self
+  verdict = copy trial.rennet(time).strip_prefix("ERR ") else "GO"
+  (a, a_start) = @state_and_start("A", time)
+  (b, b_start) = @state_and_start("B", time)
+  "OK {verdict} {@hold() + max(a_start, b_start)} A,{a} B,{b}"
+}
+
+fn ModelVat.state_and_start(self, probe: Str, time: Int) -> (Text, Int) {
+  latest = @samples.last_where(sample => sample.probe == probe) else return ("-,UNREAD", time)
+  trouble = latest.trouble(is_silent: time - latest.time > @gap())
+  if trouble.is_empty() { return ("{latest.time},GOOD", @run(probe).reversed()[0]) }
+  ("{latest.time},{trouble}", max(time, latest.time + 1))
+}
+
 // The times of the readings in a probe's run, latest first. It's empty if the probe has no run.
 fn ModelVat.run(self, probe: Str) -> List<Int> {
   var times = List<Int>()
   for sample in @samples.filter(sample => sample.probe == probe).reversed() {
-    if not sample.is_good { break }
+    if not sample.is_good() { break }
     if times.last() is some(next) and next - sample.time > @gap() { break }
     times.push(sample.time)
   }
@@ -158,14 +186,14 @@ fn ModelVat.status(self) -> Text {
 // reading no more than a gap old.
 fn ModelVat.had_safe_hold(self) -> Bool {
   began = min(@run("A")[0], @run("B")[0]) - @hold()
-  if @samples.any(sample => sample.time >= began and not sample.is_good) { return false }
+  if @samples.any(sample => sample.time >= began and not sample.is_good()) { return false }
 
   // A probe can only first go unwatched when the hold begins, or just as a reading gets too old.
   seconds = @samples.map(sample => sample.time + @gap() + 1) + [began]
   for second in seconds.filter(each => began <= each <= began + @hold()) {
     for probe in ["A", "B"] {
       is_watched = @samples.any(sample => {
-        sample.probe == probe and sample.is_good and second - @gap() <= sample.time <= second
+        sample.probe == probe and sample.is_good() and second - @gap() <= sample.time <= second
       })
 
       if not is_watched { return false }

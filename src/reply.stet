@@ -1,4 +1,5 @@
 // What the server answers, and how an answer is written.
+import ./trouble { Trouble }
 
 pub table Phase | word: Str {
   waiting       | "WAITING"
@@ -23,12 +24,30 @@ pub table Refusal | word: Str {
   stale           | "STALE"
 }
 
-pub type Reply = status(phase: Phase, held: Int) | closed | refused(Refusal)
+pub type ProbeState = unread | latest(time: Int, trouble: Trouble)
+
+// WHY's answer. `refusal` is what RENNET would get, or none if it would be granted.
+pub data Outlook { refusal: Refusal?, due: Int, a: ProbeState, b: ProbeState }
+
+pub type Reply = status(phase: Phase, held: Int) | outlook(Outlook) | closed | refused(Refusal)
 
 pub fn Reply.line(self) -> Text {
   match self {
     :status(phase, held) => "OK {phase.word} {held}\n"
+    :outlook(outlook) => "OK {outlook.text()}\n"
     :closed => "OK\n"
     :refused(refusal) => "ERR {refusal.word}\n"
+  }
+}
+
+fn Outlook.text(self) -> Text {
+  verdict = if @refusal is some(refusal) { refusal.word } else { "GO" }
+  "{verdict} {@due} A,{@a.text()} B,{@b.text()}"
+}
+
+fn ProbeState.text(self) -> Text {
+  match self {
+    :unread => "-,UNREAD"
+    :latest(time, trouble) => "{time},{trouble.text()}"
   }
 }

@@ -7,7 +7,7 @@ import ./vat { Event, Limits, Period, Ph, Probe, Reading, Temperature, Time }
 const max_name_size = 32
 
 pub data Request { name: Text, action: Action }
-pub type Action = open(Limits) | step(Event) | status | close
+pub type Action = open(Limits) | step(Event) | status | why(time: Time) | close
 
 // `line` is all that came before the LF. Each command checks the form of all its fields before the
 // range of any, since MALFORMED wins over RANGE.
@@ -23,7 +23,14 @@ pub fn parse(line: [u8]) -> Request fails Refusal {
     "OPEN" => parse_open(fields[1..])
     "READ" => parse_read(fields[1..])
     "FAULT" => parse_fault(fields[1..])
-    "RENNET" => parse_rennet(fields[1..])
+    "RENNET" => {
+      (name, time) = parse_name_and_time(fields[1..])
+      Request { name, action: :step(:rennet(time)) }
+    }
+    "WHY" => {
+      (name, time) = parse_name_and_time(fields[1..])
+      Request { name, action: :why(time) }
+    }
     "STATUS" => Request { name: parse_name_alone(fields[1..]), action: :status }
     "CLOSE" => Request { name: parse_name_alone(fields[1..]), action: :close }
     else => fail Refusal.unknown
@@ -75,10 +82,9 @@ fn parse_fault(fields: [[u8]]) -> Request {
   Request { name, action: :step(:reading(reading)) }
 }
 
-fn parse_rennet(fields: [[u8]]) -> Request {
+fn parse_name_and_time(fields: [[u8]]) -> (Text, Time) {
   check_count(fields, 2)
-  name = parse_name(fields[0])
-  Request { name, action: :step(:rennet(parse_time(fields[1]))) }
+  (parse_name(fields[0]), parse_time(fields[1]))
 }
 
 fn parse_name_alone(fields: [[u8]]) -> Text {

@@ -108,3 +108,10 @@ test "RENNET takes a time" {
   expect parse(each("RENNET v1 ", "RENNET v1 0 0", "RENNET v_1 10000000000")) fails :malformed
   expect parse("RENNET v1 10000000000") fails :range
 }
+
+test "WHY takes a time" {
+  expect parse("WHY v1 09999999999") == Request { name: "v1", action: :why(9_999_999_999) }
+  expect parse("WHY v_1") fails :missing
+  expect parse(each("WHY v1 ", "WHY v1 -1", "WHY v1 0 0", "WHY v_1 10000000000")) fails :malformed
+  expect parse("WHY v1 10000000000") fails :range
+}

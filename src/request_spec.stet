@@ -10,7 +10,7 @@ spec fn form_failure(fields: [[u8]]) -> Refusal? {
   if command == "OPEN".bytes { return open_failure(rest) }
   if command == "READ".bytes { return read_failure(rest) }
   if command == "FAULT".bytes { return fault_failure(rest) }
-  if command == "RENNET".bytes { return rennet_failure(rest) }
+  if command == "RENNET".bytes or command == "WHY".bytes { return name_and_time_failure(rest) }
   if command == "STATUS".bytes or command == "CLOSE".bytes { return name_failure(rest) }
   :unknown
 }
@@ -41,7 +41,7 @@ spec fn fault_failure(fields: [[u8]]) -> Refusal? {
   if value(fields[2]) <= 9_999_999_999 { none } else { :range }
 }
 
-spec fn rennet_failure(fields: [[u8]]) -> Refusal? {
+spec fn name_and_time_failure(fields: [[u8]]) -> Refusal? {
   if fields.size < 2 { return :missing }
   if fields.size > 2 or not is_name(fields[0]) or not is_number(fields[1]) { return :malformed }
   if value(fields[1]) <= 9_999_999_999 { none } else { :range }
@@ -76,6 +76,7 @@ spec fn is_written_as(request: Request, fields: [[u8]]) -> Bool {
     :step(:rennet(time)) =>
       fields[0] == "RENNET".bytes and fields.size == 3 and time == value(fields[2])
     :status => fields[0] == "STATUS".bytes
+    :why(time) => fields[0] == "WHY".bytes and fields.size == 3 and time == value(fields[2])
     :close => fields[0] == "CLOSE".bytes
   }
 }

@@ -1,7 +1,8 @@
 // One vat's record and its rules. R1, P1 and the like are the lines of SPEC.md.
 part vat_spec, vat_history, vat_proofs
 
-import ./reply { Phase, Refusal, Reply }
+import ./reply { Outlook, Phase, ProbeState, Refusal, Reply }
+import ./trouble { Level, Trouble }
 
 pub type Ph = Int where 0 <= it <= 1400             // in hundredths
 pub type Temperature = Int where 0 <= it <= 1000    // in tenths of a degree Celsius
@@ -28,7 +29,7 @@ pub type Event = reading(Reading) | rennet(time: Time)
 data Run { start: Time, latest: Time } where start <= latest
 
 // All that's kept of one probe's readings.
-type Track = unread | bad(latest: Time) | good(Run)
+type Track = unread | bad(latest: Time, value: Value) | good(Run)
 
 // `held` isn't stored. It freezes because a renneted vat takes no more readings.
 pub type Vat {
@@ -80,7 +81,7 @@ pub fn step(vat: Vat, event: Event) -> (Vat, Reply) {
       and can_take(vat, reading)
       and not is_good(vat.limits, reading) {
     result.1 == :status(:waiting, 0)
-      and track_of(result.0, reading.probe) == :bad(date_by_r8(vat, reading))
+      and track_of(result.0, reading.probe) == :bad(date_by_r8(vat, reading), reading.value)
   }
 
   // R2: an unrenneted vat accepts any FAULT, and just the READs that are later than their probe's
@@ -128,6 +129,35 @@ pub fn Vat.status(self) -> Reply {
   :status(@phase(), @held())
 }
 
+pub fn Vat.why(self, time: Time) -> Reply {
+  // R10: a renneted vat gets DONE, and any other its `due` and the state of each probe.
+  claim if @is_renneted { result == :refused(:done) } else { result is :outlook(_) }
+  claim if result is :outlook(outlook) {
+    outlook.due == due_by_r10(self, time)
+      and describes(outlook.a, @a, time, @limits)
+      and describes(outlook.b, @b, time, @limits)
+  }
+
+  // P6: the verdict is GO exactly when that RENNET would be granted, and otherwise its refusal.
+  claim if result is :outlook(outlook) {
+    match step(self, :rennet(time)).1 {
+      :refused(refusal) => outlook.refusal == refusal
+      else => outlook.refusal is none
+    }
+  }
+
+  claim never panics
+
+  if @is_renneted { return :refused(:done) }
+  start = max(@a.earliest_start(time, @limits.gap), @b.earliest_start(time, @limits.gap))
+  :outlook(Outlook {
+    refusal: @rennet_refusal(time),
+    due: start + @limits.hold,
+    a: @a.state(time, @limits),
+    b: @b.state(time, @limits),
+  })
+}
+
 fn Vat.record(self, sent: Reading) -> (Vat, Reply) {
   require not @is_renneted
 
@@ -165,15 +195,29 @@ fn Vat.held(self) -> Int {
   max(min(a.latest, b.latest) - max(a.start, b.start), 0)
 }
 
-fn Limits.allow(self, reading: Reading) -> Bool {
-  :measured(ph, temperature) = reading.value else return false
-  @ph_low <= ph <= @ph_high and @temperature_low <= temperature <= @temperature_high
+fn Limits.allow(self, value: Value) -> Bool {
+  @trouble(value, is_silent: false) == Trouble { is_silent: false }
+}
+
+fn Limits.trouble(self, value: Value, is_silent: Bool) -> Trouble {
+  match value {
+    :measured(ph, temperature) => Trouble {
+      is_silent,
+      ph: level(ph, @ph_low, @ph_high),
+      temperature: level(temperature, @temperature_low, @temperature_high),
+    }
+    :fault => Trouble { is_silent, is_fault: true }
+  }
+}
+
+fn level(measure: Int, low: Int, high: Int) -> Level {
+  if measure < low { :low } else if measure > high { :high } else { :within }
 }
 
 fn Track.latest(self) -> Time? {
   match self {
     :unread => none
-    :bad(latest) => latest
+    :bad(latest, _) => latest
     :good(run) => run.latest
   }
 }
@@ -182,6 +226,21 @@ fn Track.has_reading_after(self, time: Time) -> Bool { @latest() is some(latest)
 
 fn Track.is_stale(self, time: Time, gap: Period) -> Bool {
   @latest() is some(latest) and time - latest > gap
+}
+
+fn Track.state(self, time: Time, limits: Limits) -> ProbeState {
+  is_silent = @is_stale(time, limits.gap)
+  match self {
+    :unread => :unread
+    :bad(latest, value) => :latest(latest, limits.trouble(value, is_silent))
+    :good(run) => :latest(run.latest, Trouble { is_silent })
+  }
+}
+
+// Returns the earliest start that the probe's run can have, if requests go on from `time`.
+fn Track.earliest_start(self, time: Time, gap: Period) -> Int {
+  if self is :good(run) and not @is_stale(time, gap) { return run.start }
+  if @latest() is some(latest) { max(time, latest + 1) } else { time }
 }
 
 // Returns the time that a reading counts at, or none if it's out of order (R2 and R8).
@@ -193,7 +252,7 @@ fn Track.date(self, reading: Reading) -> Time? {
 
 // Returns the track after a reading that has been given its date.
 fn Track.after(self, reading: Reading, limits: Limits) -> Track {
-  if not limits.allow(reading) { return :bad(reading.time) }
+  if not limits.allow(reading.value) { return :bad(reading.time, reading.value) }
   if self is :good(run) and not @is_stale(reading.time, limits.gap) {
     return :good(Run { ..run, latest: reading.time })
   }

@@ -29,6 +29,14 @@ fn reply_to(events: [Event]) -> Reply {
   reply
 }
 
+fn vat_after(events: [Event]) -> Vat {
+  var vat = Vat(limits)
+  for event in events { vat = step(vat, event).0 }
+  vat
+}
+
+fn why(events: [Event], time: Time) -> Text { vat_after(events).why(time).line() }
+
 // Both probes are good from 10 to 70.
 const complete_hold: List<Event> = [good(:a, 10), good(:b, 10), good(:a, 70), good(:b, 70)]
 
@@ -113,4 +121,42 @@ test "after a FAULT, rennet takes a whole new hold" {
   events = complete_hold + [fault(:a, 0), good(:a, 71), good(:a, 130), good(:b, 130), good(:b, 131)]
   expect reply_to(events + [:rennet(131)]) == :refused(:not_ready)
   expect reply_to(events + [good(:a, 131), :rennet(131)]) == :status(:renneted, 60)
+}
+
+test "WHY gives RENNET's verdict, and a probe is SILENT just past the gap" {
+  events = complete_hold + [good(:a, 80)]
+  expect why(events, 79) == "OK ORDER 70 A,80,GOOD B,70,GOOD\n"
+  expect why(events, each(80, 130)) == "OK GO 70 A,80,GOOD B,70,GOOD\n"
+  expect why(events, 131) == "OK STALE 191 A,80,GOOD B,70,SILENT\n"
+  expect why(events + [:rennet(80)], each(0, 80)) == "ERR DONE\n"
+}
+
+test "WHY names all that's wrong with a probe's latest reading" {
+  (value, words) = each(
+    (Value.measured(639, 300), "PH_LOW"),
+    (Value.measured(661, 330), "PH_HIGH"),
+    (Value.measured(640, 299), "TEMP_LOW"),
+    (Value.measured(660, 331), "TEMP_HIGH"),
+    (Value.measured(1400, 0), "PH_HIGH+TEMP_LOW"),
+    (Value.fault, "FAULT"),
+  )
+  events: List<Event> = [:reading(Reading { probe: :b, time: 5, value })]
+  expect why(events, 65) == "OK NOT_READY 125 A,-,UNREAD B,5,{words}\n"
+  expect why(events, 66) == "OK NOT_READY 126 A,-,UNREAD B,5,SILENT+{words}\n"
+}
+
+test "a FAULT takes the place of a reading with the same date" {
+  events: List<Event> = [each(good(:a, 5), bad(:a, 5)), fault(:a, each(0, 5))]
+  expect why(events, 5) == "OK NOT_READY 66 A,5,FAULT B,-,UNREAD\n"
+}
+
+test "a good reading that follows a silence is GOOD, and rennet is due a hold after it" {
+  expect why(complete_hold + [good(:a, 131), good(:b, 130)], 131)
+    == "OK NOT_READY 191 A,131,GOOD B,130,GOOD\n"
+}
+
+test "due follows a bad reading that's later than WHY's time, even past the last time" {
+  expect why([], 0) == "OK NOT_READY 60 A,-,UNREAD B,-,UNREAD\n"
+  expect why([bad(:a, 9_999_999_999)], 0)
+    == "OK ORDER 10000000060 A,9999999999,PH_HIGH B,-,UNREAD\n"
 }

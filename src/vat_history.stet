@@ -33,8 +33,9 @@ spec fn vouches_for(second: Int, probe: Probe, history: [Reading], limits: Limit
 spec fn stands_for(track: Track, probe: Probe, history: [Reading], limits: Limits) -> Bool {
   match track {
     :unread => every reading in history { reading.probe != probe }
-    :bad(latest) =>
-      ends_at(latest, probe, history) and has_bad_since(latest, probe, history, limits)
+    :bad(latest, value) => ends_at(latest, probe, history)
+      and has_bad_since(latest, probe, history, limits)
+      and not is_good(limits, Reading { probe, time: latest, value })
     :good(run) => ends_at(run.latest, probe, history)
       and not has_bad_since(run.start, probe, history, limits)
       and has_no_long_silence(run, probe, history, limits)

@@ -32,7 +32,7 @@ spec fn is_good(limits: Limits, reading: Reading) -> Bool {
 spec fn obeys_r2(vat: Vat, reading: Reading) -> Bool {
   reading.value is :fault or match track_of(vat, reading.probe) {
     :unread => true
-    :bad(latest) => reading.time > latest
+    :bad(latest, _) => reading.time > latest
     :good(run) => reading.time > run.latest
   }
 }
@@ -41,7 +41,7 @@ spec fn date_by_r8(vat: Vat, reading: Reading) -> Time {
   if reading.value is not :fault { return reading.time }
   match track_of(vat, reading.probe) {
     :unread => reading.time
-    :bad(latest) => max(reading.time, latest)
+    :bad(latest, _) => max(reading.time, latest)
     :good(run) => max(reading.time, run.latest)
   }
 }
@@ -53,7 +53,7 @@ spec fn can_take(vat: Vat, reading: Reading) -> Bool {
 // The start of the probe's run after a good reading.
 spec fn start_by_r3(vat: Vat, reading: Reading) -> Int {
   match track_of(vat, reading.probe) {
-    :unread | :bad(_) => reading.time
+    :unread | :bad(_, _) => reading.time
     :good(run) => if run.latest < reading.time - vat.limits.gap { reading.time } else { run.start }
   }
 }
@@ -88,6 +88,44 @@ spec fn r6_allows(vat: Vat, time: Int) -> Bool {
     and vat.b is :good(b)
     and 0 <= time - a.latest <= vat.limits.gap
     and 0 <= time - b.latest <= vat.limits.gap
+}
+
+// R9: the trouble has just the words that apply to the value. SILENT is left to each command.
+spec fn names_what_is_wrong(trouble: Trouble, value: Value, limits: Limits) -> Bool {
+  match value {
+    :measured(ph, temperature) => not trouble.is_fault
+      and (trouble.ph is :low) == (ph < limits.ph_low)
+      and (trouble.ph is :high) == (ph > limits.ph_high)
+      and (trouble.temperature is :low) == (temperature < limits.temperature_low)
+      and (trouble.temperature is :high) == (temperature > limits.temperature_high)
+    :fault => trouble.is_fault and trouble.ph is :within and trouble.temperature is :within
+  }
+}
+
+// R10's `latest` and `state`.
+spec fn describes(state: ProbeState, track: Track, time: Int, limits: Limits) -> Bool {
+  :latest(shown, trouble) = state else return track is :unread
+  trouble.is_silent == (time > shown + limits.gap) and match track {
+    :unread => false
+    :bad(latest, value) => shown == latest and names_what_is_wrong(trouble, value, limits)
+    :good(run) => shown == run.latest
+      and trouble.ph is :within
+      and trouble.temperature is :within
+      and not trouble.is_fault
+  }
+}
+
+spec fn due_by_r10(vat: Vat, time: Int) -> Int {
+  vat.limits.hold
+    + max(start_by_r10(vat.a, time, vat.limits), start_by_r10(vat.b, time, vat.limits))
+}
+
+spec fn start_by_r10(track: Track, time: Int, limits: Limits) -> Int {
+  match track {
+    :good(run) => if time > run.latest + limits.gap { max(time, run.latest + 1) } else { run.start }
+    :unread => time
+    :bad(latest, _) => max(time, latest + 1)
+  }
 }
 
 // Failures 9 to 12.
