@@ -26,7 +26,7 @@ pub fn make_up(seed: u64, batch_count: Size, has_faults: Bool = false) -> List<T
       }
     }
 
-    lines.extend(["STATUS v1", "CLOSE v1"])
+    lines.extend(["STATUS v1", "BREAKS v1", "CLOSE v1"])
   }
 
   lines

@@ -16,8 +16,8 @@ fn Creamery.visit_tables(edit self, edit visitor: Visitor) { @vats.visit(edit vi
 pub fn new() -> SharedState<Creamery> { shared_state.new(Creamery {}, Creamery.visit_tables) }
 
 pub fn Creamery.handle(edit self, request: Request) -> Reply {
-  // A request that's refused changes no vat, and nor do STATUS and WHY.
-  claim if result is :refused(_) or request.action is :status | :why(_) {
+  // A request that's refused changes no vat, and nor do STATUS, WHY and BREAKS.
+  claim if result is :refused(_) or request.action is :status | :why(_) | :breaks {
     every name: Text { @vats.get(name) == (old @vats).get(name) }
   }
 
@@ -55,6 +55,9 @@ pub fn Creamery.handle(edit self, request: Request) -> Reply {
   // WHY gives the vat's own outlook.
   claim if request.action is :why(time) and before is some(found) { result == found.why(time) }
 
+  // BREAKS gives the vat's own breaks, in every phase.
+  claim if request.action is :breaks and before is some(found) { result == :breaks(found.breaks) }
+
   // CLOSE deletes the vat, in any phase, which frees its name and its place.
   claim if request.action is :close and before is not none {
     result == :closed and @vats.get(request.name) is none and @vats.size() == (old @vats).size() - 1
@@ -62,7 +65,8 @@ pub fn Creamery.handle(edit self, request: Request) -> Reply {
 
   // The harm: nothing but CLOSE undoes a grant, so one batch can't get rennet twice.
   claim if before is some(found) and vat.has_rennet(found) and request.action is not :close {
-    @vats.get(request.name) == found and (request.action is :status or result is :refused(_))
+    @vats.get(request.name) == found
+      and (request.action is :status | :breaks or result is :refused(_))
   }
 
   // The library's table panics if memory is short, or if it's edited outside a change.
@@ -73,6 +77,7 @@ pub fn Creamery.handle(edit self, request: Request) -> Reply {
     :step(event) => @step(request.name, event)
     :status => @status(request.name)
     :why(time) => @why(request.name, time)
+    :breaks => @breaks(request.name)
     :close => @close(request.name)
   }
 }
@@ -100,6 +105,11 @@ fn Creamery.status(self, name: Str) -> Reply {
 fn Creamery.why(self, name: Str, time: Time) -> Reply {
   found = @vats.get(name) else return :refused(:no_vat)
   found.why(time)
+}
+
+fn Creamery.breaks(self, name: Str) -> Reply {
+  found = @vats.get(name) else return :refused(:no_vat)
+  :breaks(found.breaks)
 }
 
 fn Creamery.close(edit self, name: Str) -> Reply {

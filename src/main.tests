@@ -20,7 +20,7 @@ fn send(connection: Str, text: Str) -> Text {
 // Returns a valid OPEN that's `size` bytes long, with no line ending.
 fn long_open(name: Str, size: Int) -> Text { "OPEN {name} 0 0 0 0 1 ".pad_end(size - 1, '0') + "1" }
 
-test "the owner's example session" with scenarios {
+test "the owner's example session, and then the cases for FAULT, WHY and BREAKS" with scenarios {
   with_server(() => {
     expect send("a", "OPEN v1 640 660 300 330 60 60\n") == "OK WAITING 0\n"
     expect send("a", "READ v1 A 0 650 310\n") == "OK WAITING 0\n"
@@ -34,6 +34,15 @@ test "the owner's example session" with scenarios {
     expect send("a", "RENNET v1 131\n") == "ERR STALE\n"
     expect send("b", "RENNET v1 130\n") == "OK RENNETED 60\n"
     expect send("a", "RENNET v1 130\n") == "ERR DONE\n"
+
+    expect send("a", "BREAKS v1\n") == "OK 1 B,5,PH_HIGH,0\n"
+    expect send("a", "OPEN v2 640 660 300 330 60 60\n") == "OK WAITING 0\n"
+    expect send("a", "READ v2 A 100 650 310\n") == "OK WAITING 0\n"
+    expect send("a", "FAULT v2 A 90\n") == "OK WAITING 0\n"
+    expect send("b", "WHY v2 100\n") == "OK NOT_READY 161 A,100,FAULT B,-,UNREAD\n"
+    expect send("a", "READ v2 A 101 650 310\n") == "OK WAITING 0\n"
+    expect send("a", "READ v2 A 162 639 331\n") == "OK WAITING 0\n"
+    expect send("a", "BREAKS v2\n") == "OK 2 A,162,SILENT+PH_LOW+TEMP_HIGH,0 A,100,FAULT,0\n"
   })
 }
 
@@ -258,6 +267,30 @@ test "a bad reading or a FAULT that races with RENNET comes wholly before it or 
   })
 }
 
+test "of simultaneous FAULTs, each probe's first is a break, and one of them loses the hold"
+    with scenarios {
+  with_server(() => {
+    hold_v1_for_50_seconds()
+    replies = simulate(only: [], () => {
+      tasks.map_index(4, i => send("caller-{i}", "FAULT v1 {["A", "B"][i % 2]} 0\n"))
+    })
+
+    expect replies.join("") == "OK WAITING 0\n".repeat(4)
+    breaks = send("a", "BREAKS v1\n")
+    expect breaks == "OK 2 A,60,FAULT,0 B,70,FAULT,50\n"
+      or breaks == "OK 2 B,70,FAULT,0 A,60,FAULT,50\n"
+  })
+}
+
+test "CLOSE forgets a vat's breaks" with scenarios {
+  with_server(() => {
+    hold_v1_for_50_seconds()
+    expect send("a", "FAULT v1 A 61\nBREAKS v1\n") == "OK WAITING 0\nOK 1 A,61,FAULT,50\n"
+    expect send("a", "CLOSE v1\nBREAKS v1\n") == "OK\nERR NO_VAT\n"
+    expect send("a", open_v1 + "BREAKS v1\n") == "OK WAITING 0\nOK 0\n"
+  })
+}
+
 test "CLOSE frees a vat's name and its place" with scenarios {
   with_server(() => {
     opens = List.filled_by(64, i => "OPEN v{i} 0 0 0 0 1 1\n").join("")
@@ -338,12 +371,17 @@ test "P4: a long session that gets every kind of reply matches the model" with s
 
   var reference = Model(), kinds = Set<Text>()
   for line in lines {
-    kinds.add(reference.answer(line).split(' ').get(1) else "OK")
+    word = copy reference.answer(line).split(' ').get(1) else "OK"
+    if word.to_int() is some(count) {
+      kinds.add(if count > 8 { "over-8-breaks" } else { "up-to-8-breaks" })
+    } else {
+      kinds.add(word)
+    }
   }
 
   expect kinds.keys().sorted().join(" ")
     == "DONE EXISTS FULL GO HOLDING MALFORMED MISSING NOT_READY NO_VAT OK ORDER RANGE READY "
-      + "RENNETED STALE TOO_LONG UNKNOWN WAITING"
+      + "RENNETED STALE TOO_LONG UNKNOWN WAITING over-8-breaks up-to-8-breaks"
 }
 
 test "P4: batches with any limits, hold, gap and times match the model" (seed: u64) with scenarios {

@@ -37,6 +37,7 @@ pub fn Model.answer(edit self, line: Str) -> Text {
     "FAULT" => vat.fault(fields[2], number(fields[3]))
     "RENNET" => vat.rennet(number(fields[2]))
     "WHY" => vat.why(number(fields[2]))
+    "BREAKS" => vat.breaks()
     "CLOSE" => {
       _ = @vats.swap_remove(name)
       "OK"
@@ -53,7 +54,7 @@ fn fields_of(command: Str) -> List<Field>? {
     "READ" => [:vat, :probe, :time, :ph, :temperature]
     "FAULT" => [:vat, :probe, :time]
     "RENNET" | "WHY" => [:vat, :time]
-    "STATUS" | "CLOSE" => [:vat]
+    "STATUS" | "BREAKS" | "CLOSE" => [:vat]
     else => return none
   }
 
@@ -151,6 +152,23 @@ fn ModelVat.state_and_start(self, probe: Str, time: Int) -> (Text, Int) {
   trouble = latest.trouble(is_silent: time - latest.time > @gap())
   if trouble.is_empty() { return ("{latest.time},GOOD", @run(probe).reversed()[0]) }
   ("{latest.time},{trouble}", max(time, latest.time + 1))
+}
+
+// Replays the readings, and looks at the vat as it stood before each.
+fn ModelVat.breaks(self) -> Text {
+  var before = ModelVat { limits: @limits }, found = List<Text>()
+  for sample in @samples {
+    if before.run(sample.probe).first() is some(previous) {
+      trouble = sample.trouble(is_silent: sample.time - previous > @gap())
+      if not trouble.is_empty() {
+        found.push(" {sample.probe},{sample.time},{trouble},{before.held()}")
+      }
+    }
+
+    before.samples.push(sample)
+  }
+
+  "OK {found.size}{found.reversed().first_items(8).join("")}"
 }
 
 // The times of the readings in a probe's run, latest first. It's empty if the probe has no run.

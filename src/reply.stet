@@ -1,4 +1,5 @@
 // What the server answers, and how an answer is written.
+import ./breaks { Breaks }
 import ./trouble { Trouble }
 
 pub table Phase | word: Str {
@@ -29,12 +30,18 @@ pub type ProbeState = unread | latest(time: Int, trouble: Trouble)
 // WHY's answer. `refusal` is what RENNET would get, or none if it would be granted.
 pub data Outlook { refusal: Refusal?, due: Int, a: ProbeState, b: ProbeState }
 
-pub type Reply = status(phase: Phase, held: Int) | outlook(Outlook) | closed | refused(Refusal)
+pub type Reply =
+  | status(phase: Phase, held: Int)
+  | outlook(Outlook)
+  | breaks(Breaks)
+  | closed
+  | refused(Refusal)
 
 pub fn Reply.line(self) -> Text {
   match self {
     :status(phase, held) => "OK {phase.word} {held}\n"
     :outlook(outlook) => "OK {outlook.text()}\n"
+    :breaks(breaks) => "OK {breaks.text()}\n"
     :closed => "OK\n"
     :refused(refusal) => "ERR {refusal.word}\n"
   }

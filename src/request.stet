@@ -7,7 +7,7 @@ import ./vat { Event, Limits, Period, Ph, Probe, Reading, Temperature, Time }
 const max_name_size = 32
 
 pub data Request { name: Text, action: Action }
-pub type Action = open(Limits) | step(Event) | status | why(time: Time) | close
+pub type Action = open(Limits) | step(Event) | status | why(time: Time) | breaks | close
 
 // `line` is all that came before the LF. Each command checks the form of all its fields before the
 // range of any, since MALFORMED wins over RANGE.
@@ -32,6 +32,7 @@ pub fn parse(line: [u8]) -> Request fails Refusal {
       Request { name, action: :why(time) }
     }
     "STATUS" => Request { name: parse_name_alone(fields[1..]), action: :status }
+    "BREAKS" => Request { name: parse_name_alone(fields[1..]), action: :breaks }
     "CLOSE" => Request { name: parse_name_alone(fields[1..]), action: :close }
     else => fail Refusal.unknown
   }

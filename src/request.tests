@@ -66,8 +66,9 @@ test "just one CR is dropped" {
   expect parse("OPEN v 0 0 0 0 1 1\r\r") fails :malformed
 }
 
-test "STATUS and CLOSE take just a name" {
-  (command, action) = each(("STATUS", Action.status), ("CLOSE", Action.close))
+test "STATUS, BREAKS and CLOSE take just a name" {
+  (command, action) =
+    each(("STATUS", Action.status), ("BREAKS", Action.breaks), ("CLOSE", Action.close))
   expect parse("{command} v1") == Request { name: "v1", action }
   expect parse(command) fails :missing
   expect parse(command + each(" ", " v1 ", "  v1", " v1 1", " v_1")) fails :malformed

@@ -11,7 +11,10 @@ spec fn form_failure(fields: [[u8]]) -> Refusal? {
   if command == "READ".bytes { return read_failure(rest) }
   if command == "FAULT".bytes { return fault_failure(rest) }
   if command == "RENNET".bytes or command == "WHY".bytes { return name_and_time_failure(rest) }
-  if command == "STATUS".bytes or command == "CLOSE".bytes { return name_failure(rest) }
+  if command == "STATUS".bytes or command == "BREAKS".bytes or command == "CLOSE".bytes {
+    return name_failure(rest)
+  }
+
   :unknown
 }
 
@@ -77,6 +80,7 @@ spec fn is_written_as(request: Request, fields: [[u8]]) -> Bool {
       fields[0] == "RENNET".bytes and fields.size == 3 and time == value(fields[2])
     :status => fields[0] == "STATUS".bytes
     :why(time) => fields[0] == "WHY".bytes and fields.size == 3 and time == value(fields[2])
+    :breaks => fields[0] == "BREAKS".bytes
     :close => fields[0] == "CLOSE".bytes
   }
 }

@@ -51,13 +51,14 @@ pub fn crowd() -> List<Text> { List.filled_by(63, i => "OPEN other-{i} 0 0 0 0 1
 fn command(edit rng: random.Rng, now: Int) -> Text {
   name = if rng.below(5) == 0 { "V1" } else { "v1" }
   probe = if rng.below(2) == 0 { "A" } else { "B" }
-  match rng.below(45) {
+  match rng.below(47) {
     0 => "CLOSE {name}"
     1..=2 => "STATUS {name}"
     3..=8 => "OPEN {name} 640 642 300 302 {1 + rng.below(6)} {1 + rng.below(6)}"
     9..=14 => "RENNET {name} {now - 2 + rng.below(8)}"
     15 => "FAULT {name} {probe} {now - 3 + rng.below(6)}"
     16..=19 => "WHY {name} {now - 2 + rng.below(8)}"
+    20..=21 => "BREAKS {name}"
     else => "READ {name} {probe} {now - rng.below(3)} {near(edit rng, 640)} {near(edit rng, 300)}"
   }
 }

@@ -1,6 +1,7 @@
 // One vat's record and its rules. R1, P1 and the like are the lines of SPEC.md.
 part vat_spec, vat_history, vat_proofs
 
+import ./breaks { Break, Breaks }
 import ./reply { Outlook, Phase, ProbeState, Refusal, Reply }
 import ./trouble { Level, Trouble }
 
@@ -18,7 +19,10 @@ pub data Limits {
   gap: Period,
 } where ph_low <= ph_high and temperature_low <= temperature_high
 
-pub type Probe = a | b
+pub table Probe | letter: Str {
+  a             | "A"
+  b             | "B"
+}
 
 // A FAULT counts as a bad reading in every rule (R8), so it's a kind of reading.
 pub type Value = measured(ph: Ph, temperature: Temperature) | fault
@@ -37,6 +41,7 @@ pub type Vat {
   a: Track = :unread,
   b: Track = :unread,
   is_renneted: Bool = false,
+  pub readonly breaks: Breaks = Breaks(),
   history: ProofOnly<List<Reading>> = proof_only([]),  // Every accepted reading. It isn't built.
 }
   // What's kept of each probe is true of all the readings that it has given.
@@ -44,6 +49,9 @@ pub type Vat {
 
   // No vat is ever renneted without a whole hold that both probes' runs cover.
   claim if @is_renneted { runs_cover_a_hold(@a, @b, @limits.hold) }
+
+  // Times are bounded, so the count of breaks can't overflow.
+  claim @breaks.count <= most_breaks(@a) + most_breaks(@b)
 
 pub fn Vat.new(limits: Limits) -> Vat {
   claim is_fresh(result, limits)
@@ -100,6 +108,20 @@ pub fn step(vat: Vat, event: Event) -> (Vat, Reply) {
     result.0.history == vat.history + [Reading { ..reading, time: date_by_r8(vat, reading) }]
   } else {
     result.0.history == vat.history
+  }
+
+  // R11: a break is counted and goes first in the list, and nothing else changes the breaks.
+  claim if event is :reading(reading) and is_break(vat, reading) {
+    result.0.breaks.count == vat.breaks.count + 1
+      and records(result.0.breaks.newest[0], vat, reading)
+      and result.0.breaks.newest[1..] == vat.breaks.newest.first_items(7)
+  } else {
+    result.0.breaks == vat.breaks
+  }
+
+  // P8: `held` never falls without a break that says how much there was.
+  claim if held_by_r4(result.0) < held_by_r4(vat) {
+    result.0.breaks.count > vat.breaks.count and result.0.breaks.newest[0].lost == held_by_r4(vat)
   }
 
   // Nobody gets rennet twice, or without asking.
@@ -165,6 +187,10 @@ fn Vat.record(self, sent: Reading) -> (Vat, Reply) {
   edit track = if sent.probe is :a { next.a } else { next.b }
   date = track.date(sent) else return (self, :refused(:order))
   reading = Reading { ..sent, time: date }
+  if track.break_trouble(reading, @limits) is some(trouble) {
+    next.breaks.add(Break { probe: reading.probe, time: date, trouble, lost: @held() })
+  }
+
   track = track.after(reading, @limits)
   next.history = proof_only(@history + [reading])
   (next, next.status())
@@ -248,6 +274,14 @@ fn Track.date(self, reading: Reading) -> Time? {
   latest = @latest() else return reading.time
   if reading.time > latest { return reading.time }
   if reading.value is :fault { latest } else { none }
+}
+
+// Returns why a dated reading ends the probe's run, or none if it isn't a break.
+fn Track.break_trouble(self, reading: Reading, limits: Limits) -> Trouble? {
+  if self is not :good(_) { return none }
+  is_silent = @is_stale(reading.time, limits.gap)
+  if limits.allow(reading.value) and not is_silent { return none }
+  limits.trouble(reading.value, is_silent)
 }
 
 // Returns the track after a reading that has been given its date.

@@ -37,6 +37,8 @@ fn vat_after(events: [Event]) -> Vat {
 
 fn why(events: [Event], time: Time) -> Text { vat_after(events).why(time).line() }
 
+fn breaks_after(events: [Event]) -> Text { vat_after(events).breaks.text() }
+
 // Both probes are good from 10 to 70.
 const complete_hold: List<Event> = [good(:a, 10), good(:b, 10), good(:a, 70), good(:b, 70)]
 
@@ -159,4 +161,30 @@ test "due follows a bad reading that's later than WHY's time, even past the last
   expect why([], 0) == "OK NOT_READY 60 A,-,UNREAD B,-,UNREAD\n"
   expect why([bad(:a, 9_999_999_999)], 0)
     == "OK ORDER 10000000060 A,9999999999,PH_HIGH B,-,UNREAD\n"
+}
+
+test "a break is a bad reading, one that follows a silence, or both" {
+  expect breaks_after(complete_hold + [good(:a, 130)]) == "0"
+  expect breaks_after(complete_hold + [good(:a, 131)]) == "1 A,131,SILENT,60"
+  expect breaks_after(complete_hold + [bad(:b, 130)]) == "1 B,130,PH_HIGH,60"
+  expect breaks_after(complete_hold + [bad(:b, 131)]) == "1 B,131,SILENT+PH_HIGH,60"
+  expect breaks_after(complete_hold + [fault(:a, 0)]) == "1 A,70,FAULT,60"
+  expect breaks_after(complete_hold + [fault(:a, 131)]) == "1 A,131,SILENT+FAULT,60"
+}
+
+test "a probe without a run has no break, and nor does a refused reading" {
+  expect breaks_after([bad(:a, 0), fault(:a, 0), bad(:a, 100), good(:a, 200), fault(:b, 0)]) == "0"
+  expect breaks_after(complete_hold + [bad(:a, 70)]) == "0"
+  expect breaks_after(complete_hold + [:rennet(70), fault(:a, 71)]) == "0"
+}
+
+test "breaks are listed by their arrival, whatever their dates" {
+  expect breaks_after(complete_hold + [bad(:a, 90), bad(:b, 80)])
+    == "2 B,80,PH_HIGH,0 A,90,PH_HIGH,60"
+}
+
+test "every break is counted, and the last eight are listed" {
+  events = List.filled_by(11, i => good(:a, 100 * i))
+  listed = [1000, 900, 800, 700, 600, 500, 400, 300].map(time => "A,{time},SILENT,0")
+  expect breaks_after(events) == "10 {listed.join(" ")}"
 }

@@ -7,6 +7,7 @@ pub spec fn is_fresh(vat: Vat, limits: Limits) -> Bool {
     and vat.a is :unread
     and vat.b is :unread
     and not vat.is_renneted
+    and vat.breaks.count == 0
     and vat.history.size == 0
 }
 
@@ -125,6 +126,36 @@ spec fn start_by_r10(track: Track, time: Int, limits: Limits) -> Int {
     :good(run) => if time > run.latest + limits.gap { max(time, run.latest + 1) } else { run.start }
     :unread => time
     :bad(latest, _) => max(time, latest + 1)
+  }
+}
+
+// R11
+spec fn is_break(vat: Vat, reading: Reading) -> Bool {
+  can_take(vat, reading)
+    and track_of(vat, reading.probe) is :good(_)
+    and (not is_good(vat.limits, reading) or follows_silence(vat, reading))
+}
+
+spec fn follows_silence(vat: Vat, reading: Reading) -> Bool {
+  track_of(vat, reading.probe) is :good(run)
+    and date_by_r8(vat, reading) > run.latest + vat.limits.gap
+}
+
+// `vat` is as it stood just before the reading.
+spec fn records(entry: Break, vat: Vat, reading: Reading) -> Bool {
+  entry.probe == reading.probe
+    and entry.time == date_by_r8(vat, reading)
+    and entry.trouble.is_silent == follows_silence(vat, reading)
+    and names_what_is_wrong(entry.trouble, reading.value, vat.limits)
+    and entry.lost == held_by_r4(vat)
+}
+
+// The most breaks that a probe can have had, since no two of its runs start in the same second.
+spec fn most_breaks(track: Track) -> Int {
+  match track {
+    :unread => 0
+    :bad(latest, _) => latest + 1
+    :good(run) => run.start
   }
 }
 
