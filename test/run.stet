@@ -24,6 +24,7 @@ fn main() {
   send_huge_line(client)
   report_for_a_day(client)
   race_for_rennet(port)
+  break_for_a_day(client)
   if exec.stop(server, :term, 10s) is not :exited(0) { panic("the server didn't stop cleanly") }
 }
 
@@ -99,6 +100,24 @@ fn race_for_rennet(port: net.Port) {
   grants = replies.count(reply => reply == "OK RENNETED {hold}\n")
   refusals = replies.count(reply => reply == "ERR DONE\n")
   if (grants, refusals) != (1, 199) { panic("{grants} got rennet, and {refusals} got DONE") }
+}
+
+// A day's breaks, up to the largest time, with every trouble word that fits in one of them.
+fn break_for_a_day(client: net.Conn) {
+  count = hold / 3
+  exchange(client, "CLOSE {vat_name(1)}\nOPEN v 0 0 0 0 {hold} 1\n", "OK\nOK WAITING 0\n")
+  for batch in List.filled_by(count, i => last_time - 3 * i).reversed().chunks(400) {
+    requests = batch.map(time => "READ v A {time - 2} 0 0\nREAD v A {time} 1400 1000\n")
+    exchange(client, requests.join(""), "OK WAITING 0\n".repeat(2 * batch.size))
+  }
+
+  exchange(client, "FAULT v B {last_time}\n", "OK WAITING 0\n")
+  states = "A,{last_time},PH_HIGH+TEMP_HIGH B,{last_time},FAULT"
+  exchange(client, "WHY v {last_time}\n", "OK NOT_READY {last_time + 1 + hold} {states}\n")
+
+  // Each reply is over 256 bytes, and together they're more than a connection's memory limit.
+  listed = List.filled_by(8, i => " A,{last_time - 3 * i},SILENT+PH_HIGH+TEMP_HIGH,0").join("")
+  exchange(client, "BREAKS v\n".repeat(4000), "OK {count}{listed}\n".repeat(4000))
 }
 
 fn exchange(client: net.Conn, requests: Str, expected: Str) {
