@@ -1,5 +1,5 @@
 // One vat's record and its rules. R1, P1 and the like are the lines of SPEC.md.
-part vat_spec, vat_history, vat_proofs
+part vat_spec, vat_history, vat_proofs, vat_promises
 
 import ./breaks { Break, Breaks }
 import ./reply { Outlook, Phase, ProbeState, Refusal, Reply }

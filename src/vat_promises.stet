@@ -1,0 +1,51 @@
+// The promises about what a vat does later, whatever READs, FAULTs and RENNETs it's sent.
+part of vat
+
+// P6: so long as requests are dated WHY's time or later, there's no rennet before `due`.
+pub proof fn no_rennet_before_due(vat: Vat, time: Time, later: [Event], now: Time) {
+  require are_dated_from(time, later) and now >= time
+  claim if vat.why(time) is :outlook(outlook) and grants(after_all(vat, later), now) {
+    now >= outlook.due
+  }
+
+  starts_never_fall(vat, time, later)
+}
+
+// P7: whatever the dates of later requests, there's no rennet until a whole hold after a FAULT.
+pub proof fn no_rennet_soon_after_fault(vat: Vat, fault: Reading, later: [Event], now: Time) {
+  require fault.value is :fault
+  claim if grants(after_all(step(vat, :reading(fault)).0, later), now) {
+    now > date_by_r8(vat, fault) + vat.limits.hold
+  }
+
+  // The FAULT puts its probe's start after its date, and every request is dated 0 or later.
+  starts_never_fall(step(vat, :reading(fault)).0, 0, later)
+}
+
+// R10's start, as seen from `time`, is a lower bound on every run that can still lead to rennet.
+proof fn starts_never_fall(vat: Vat, time: Time, later: [Event]) {
+  require are_dated_from(time, later)
+
+  spec last = after_all(vat, later)
+  claim last.limits == vat.limits and (last.is_renneted or not vat.is_renneted)
+  claim start_by_r10(last.a, time, vat.limits) >= start_by_r10(vat.a, time, vat.limits)
+  claim start_by_r10(last.b, time, vat.limits) >= start_by_r10(vat.b, time, vat.limits)
+
+  if later.size > 0 { starts_never_fall(vat, time, later[..later.size - 1]) }
+}
+
+spec fn after_all(vat: Vat, events: [Event]) -> Vat {
+  last = events.last() else return vat
+  step(after_all(vat, events[..events.size - 1]), last).0
+}
+
+spec fn grants(vat: Vat, now: Time) -> Bool { step(vat, :rennet(now)).1 is not :refused(_) }
+
+spec fn are_dated_from(time: Int, events: [Event]) -> Bool {
+  every event in events {
+    match event {
+      :reading(reading) => reading.time >= time
+      :rennet(asked) => asked >= time
+    }
+  }
+}
