@@ -1,7 +1,7 @@
 # Notes
 
 ## Open questions about the spec
-None.
+- **May a hold include the second of a bad reading?** The ticket "Take a second reading in the same second" has a good READ start a run as any other does, which would be at its own time. After a bad reading or a FAULT in that same second, that breaks rule 10: with a hold of 60 and a bad reading at 162, WHY says that rennet is due at 223, as the ticket's own case expects, but a good READ at 162 would let it come at 222. That hold would also include the bad reading's second, against rule 1. So the rules are kept: such a READ is accepted, becomes the latest reading and starts a run, but the run starts at the next second (R3). To count from the same second, R10's `due` would have to be a second earlier, and rule 1 would have to allow it.
 
 ## Rules that must always hold
 1. Rennet is never allowed until both probes have stayed within the limits, with no silence longer than the gap, through the same whole hold.
@@ -17,12 +17,15 @@ None.
 11. After a FAULT, a vat gets no rennet until a whole new hold has passed since the FAULT's date.
 12. A vat's `held` never falls without a break being recorded.
 13. A vat's memory stays bounded, however many readings and breaks it has.
+14. On an unrenneted vat, a bad reading dated the same second as its probe's latest always stops the hold.
+15. An accepted READ that's sent again, with nothing in between, gets the same reply and changes nothing.
+16. A READ dated before its probe's latest reading is refused, and changes nothing.
 
 ## Other rules that a user would notice
 - A CR before the LF counts toward a line's 256 bytes.
 - A number of any length is well formed, so one that's too large gets RANGE. A sign makes it MALFORMED.
 - A bad reading counts as its probe's latest reading, both for R2 and for RENNET's ORDER.
-- A FAULT with the same date as its probe's latest reading takes that reading's place in WHY.
+- A READ or a FAULT with the same date as its probe's latest reading takes that reading's place in WHY. So a good READ can take a FAULT's place, though rule 11 still holds.
 - A time far in the future is accepted, in a READ or a FAULT. That probe's correct readings then get ORDER, and so does RENNET, until the vat is closed and opened again.
 - A vat that's closed and opened again is a new vat, so no earlier FAULT or `due` binds it.
 - A connection that begins as HTTP, TLS or STUN does is closed without a reply, so that a web page in a browser on the same machine can't send commands. That's the only exception to rules 7 and 8.
