@@ -70,7 +70,7 @@ fn Batch.fault(edit self, edit rng: random.Rng) -> Text {
 fn Batch.next_time(self, edit rng: random.Rng, latest: Int) -> Int {
   if latest < 0 { return @start }
   time = match rng.below(16) {
-    0 => latest
+    0 => latest - rng.below(2)
     1 => latest + @gap + 1
     2..=6 => latest + @gap
     else => latest + 1 + rng.below(@gap)

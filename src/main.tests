@@ -20,7 +20,7 @@ fn send(connection: Str, text: Str) -> Text {
 // Returns a valid OPEN that's `size` bytes long, with no line ending.
 fn long_open(name: Str, size: Int) -> Text { "OPEN {name} 0 0 0 0 1 ".pad_end(size - 1, '0') + "1" }
 
-test "the owner's example session, and then the cases for FAULT, WHY and BREAKS" with scenarios {
+test "the owner's example session, and then the tickets' cases" with scenarios {
   with_server(() => {
     expect send("a", "OPEN v1 640 660 300 330 60 60\n") == "OK WAITING 0\n"
     expect send("a", "READ v1 A 0 650 310\n") == "OK WAITING 0\n"
@@ -43,6 +43,16 @@ test "the owner's example session, and then the cases for FAULT, WHY and BREAKS"
     expect send("a", "READ v2 A 101 650 310\n") == "OK WAITING 0\n"
     expect send("a", "READ v2 A 162 639 331\n") == "OK WAITING 0\n"
     expect send("a", "BREAKS v2\n") == "OK 2 A,162,SILENT+PH_LOW+TEMP_HIGH,0 A,100,FAULT,0\n"
+
+    expect send("a", "READ v2 A 162 661 310\n") == "OK WAITING 0\n"
+    expect send("a", "WHY v2 162\n") == "OK NOT_READY 223 A,162,PH_HIGH B,-,UNREAD\n"
+    expect send("a", "READ v2 A 163 650 310\n") == "OK WAITING 0\n"
+    expect send("a", "READ v2 B 163 650 310\n") == "OK HOLDING 0\n"
+    expect send("b", "READ v2 B 163 650 310\n") == "OK HOLDING 0\n"
+    expect send("a", "READ v2 B 162 650 299\n") == "ERR ORDER\n"
+    expect send("a", "READ v2 B 163 650 299\n") == "OK WAITING 0\n"
+    expect send("a", "BREAKS v2\n")
+      == "OK 3 B,163,TEMP_LOW,0 A,162,SILENT+PH_LOW+TEMP_HIGH,0 A,100,FAULT,0\n"
   })
 }
 
@@ -83,9 +93,20 @@ test "the spec's example with a late reading" with scenarios {
   })
 }
 
+test "the spec's example with a bad reading in the same second" with scenarios {
+  with_server(() => {
+    hold_v1_for_50_seconds()
+    expect send("a", "READ v1 A 70 650 310\nREAD v1 A 70 661 310\n")
+      == "OK READY 60\nOK WAITING 0\n"
+    expect send("b", "RENNET v1 70\nBREAKS v1\n") == "ERR NOT_READY\nOK 1 A,70,PH_HIGH,60\n"
+    expect send("a", "READ v1 A 70 650 310\nWHY v1 70\n")
+      == "OK HOLDING 0\nOK NOT_READY 131 A,70,GOOD B,70,GOOD\n"
+  })
+}
+
 test "a controller whose bad reading is refused stops the hold with FAULT" with scenarios {
   (reading, word) =
-    each(("70 700 310", "ORDER"), ("71 1401 310", "RANGE"), ("71 650 -5", "MALFORMED"))
+    each(("69 700 310", "ORDER"), ("71 1401 310", "RANGE"), ("71 650 -5", "MALFORMED"))
   with_server(() => {
     expect send("b", "FAULT v1 A 70\n") == "ERR NO_VAT\n"
     hold_v1_for_50_seconds()
@@ -111,7 +132,7 @@ test "two callers can report a probe each, and other vats are left alone" with s
     expect send("a", "READ v1 A 0 650 310\n") == "ERR NO_VAT\n"
     expect send("a", open_v1 + "OPEN v2 640 660 300 330 60 60\n") == "OK WAITING 0\n".repeat(2)
     expect send("a", "READ v1 A 0 650 310\nREAD v1 A 60 650 310\n") == "OK WAITING 0\n".repeat(2)
-    expect send("b", "READ v1 B 0 650 310\nREAD v1 B 60 650 310\nREAD v1 B 60 0 0\n")
+    expect send("b", "READ v1 B 0 650 310\nREAD v1 B 60 650 310\nREAD v1 B 59 0 0\n")
       == "OK HOLDING 0\nOK READY 60\nERR ORDER\n"
     expect send("a", "STATUS v1\nSTATUS v2\n") == "OK READY 60\nOK WAITING 0\n"
   })
@@ -259,7 +280,7 @@ test "a bad reading or a FAULT that races with RENNET comes wholly before it or 
   with_server(() => {
     hold_v1_for_50_seconds()
     expect send("a", "READ v1 A 70 650 310\n") == "OK READY 60\n"
-    lines = [each("READ v1 A 71 0 0\n", "FAULT v1 A 0\n"), "RENNET v1 71\n"]
+    lines = [each("READ v1 A 71 0 0\n", "READ v1 A 70 0 0\n", "FAULT v1 A 0\n"), "RENNET v1 71\n"]
     replies = simulate(only: [], () => tasks.map_index(2, i => send("caller-{i}", lines[i])))
     outcome = replies.join("") + send("a", "STATUS v1\n")
     expect outcome == "OK WAITING 0\nERR NOT_READY\nOK WAITING 0\n"

@@ -107,7 +107,7 @@ fn ModelVat.gap(self) -> Int { @limits[5] }
 
 fn ModelVat.read(edit self, probe: Str, time: Int, ph: Int, temperature: Int) -> Text {
   if @frozen_held is not none { return "ERR DONE" }
-  if @samples.any(sample => sample.probe == probe and sample.time >= time) { return "ERR ORDER" }
+  if @samples.any(sample => sample.probe == probe and sample.time > time) { return "ERR ORDER" }
   var words = List<Text>()
   if ph < @limits[0] { words.push("PH_LOW") }
   if ph > @limits[1] { words.push("PH_HIGH") }
@@ -150,7 +150,7 @@ fn ModelVat.why(self, time: Int) -> Text {
 fn ModelVat.state_and_start(self, probe: Str, time: Int) -> (Text, Int) {
   latest = @samples.last_where(sample => sample.probe == probe) else return ("-,UNREAD", time)
   trouble = latest.trouble(is_silent: time - latest.time > @gap())
-  if trouble.is_empty() { return ("{latest.time},GOOD", @run(probe).reversed()[0]) }
+  if trouble.is_empty() { return ("{latest.time},GOOD", @run_start(probe)) }
   ("{latest.time},{trouble}", max(time, latest.time + 1))
 }
 
@@ -183,11 +183,19 @@ fn ModelVat.run(self, probe: Str) -> List<Int> {
   times
 }
 
+// A run starts at its first reading, or a second later if the probe had a bad one in that second.
+fn ModelVat.run_start(self, probe: Str) -> Int {
+  first = @run(probe).last() else panic("the probe has a run")
+  is_spoiled =
+    @samples.any(sample => sample.probe == probe and sample.time == first and not sample.is_good())
+  if is_spoiled { first + 1 } else { first }
+}
+
 fn ModelVat.held(self) -> Int {
   a = @run("A")
   b = @run("B")
   if a.is_empty() or b.is_empty() { return 0 }
-  max(0, min(a[0], b[0]) - max(a[a.size - 1], b[b.size - 1]))
+  max(0, min(a[0], b[0]) - max(@run_start("A"), @run_start("B")))
 }
 
 fn ModelVat.phase(self) -> Text {

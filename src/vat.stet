@@ -29,8 +29,9 @@ pub type Value = measured(ph: Ph, temperature: Temperature) | fault
 pub data Reading { probe: Probe, time: Time, value: Value }
 pub type Event = reading(Reading) | rennet(time: Time)
 
-// An unbroken series of one probe's good readings, by the times of its first and its latest.
-data Run { start: Time, latest: Time } where start <= latest
+// An unbroken series of one probe's good readings, by its start and the time of its latest. It
+// starts at its first, or a second later if a bad reading came in that second (R3).
+data Run { start: Int, latest: Time } where 0 <= start <= latest + 1
 
 // All that's kept of one probe's readings.
 type Track = unread | bad(latest: Time, value: Value) | good(Run)
@@ -50,8 +51,8 @@ pub type Vat {
   // No vat is ever renneted without a whole hold that both probes' runs cover.
   claim if @is_renneted { runs_cover_a_hold(@a, @b, @limits.hold) }
 
-  // Times are bounded, so the count of breaks can't overflow.
-  claim @breaks.count <= most_breaks(@a) + most_breaks(@b)
+  // Each break takes a reading, so it would take 2^63 readings to overflow their count.
+  claim @breaks.count <= @history.size
 
 pub fn Vat.new(limits: Limits) -> Vat {
   claim is_fresh(result, limits)
@@ -92,8 +93,8 @@ pub fn step(vat: Vat, event: Event) -> (Vat, Reply) {
       and track_of(result.0, reading.probe) == :bad(date_by_r8(vat, reading), reading.value)
   }
 
-  // R2: an unrenneted vat accepts any FAULT, and just the READs that are later than their probe's
-  // latest reading.
+  // R2: an unrenneted vat accepts any FAULT, and just the READs that aren't earlier than their
+  // probe's latest reading.
   claim if event is :reading(reading) { (result.1 is not :refused(_)) == can_take(vat, reading) }
 
   // R3: a good reading continues its probe's run, or else starts one.
@@ -135,7 +136,7 @@ pub fn step(vat: Vat, event: Event) -> (Vat, Reply) {
 
   // A success reports the vat as it stands afterward.
   claim result.1 is :refused(_) or result.1 == result.0.status()
-  claim never panics
+  claim never panics except [breaks.count_is_full]
 
   proof if event is :rennet(time) { r6_is_a_hold(vat, time) }
   if vat.is_renneted { return (vat, :refused(:done)) }
@@ -272,7 +273,7 @@ fn Track.earliest_start(self, time: Time, gap: Period) -> Int {
 // Returns the time that a reading counts at, or none if it's out of order (R2 and R8).
 fn Track.date(self, reading: Reading) -> Time? {
   latest = @latest() else return reading.time
-  if reading.time > latest { return reading.time }
+  if reading.time >= latest { return reading.time }
   if reading.value is :fault { latest } else { none }
 }
 
@@ -291,5 +292,7 @@ fn Track.after(self, reading: Reading, limits: Limits) -> Track {
     return :good(Run { ..run, latest: reading.time })
   }
 
-  :good(Run { start: reading.time, latest: reading.time })
+  // A hold never includes a bad reading's second, and WHY's `due` relies on that.
+  start = if self is :bad(latest, _) { max(reading.time, latest + 1) } else { reading.time }
+  :good(Run { start, latest: reading.time })
 }

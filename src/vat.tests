@@ -53,10 +53,54 @@ test "a reading just outside a limit is bad" {
   expect reply_to([good(:a, 0), :reading(reading)]) == :status(:waiting, 0)
 }
 
-test "a probe's times must increase, even after a bad reading" {
+test "a probe's times may repeat but not go back, even after a bad reading" {
   first = each(good(:a, 5), bad(:a, 5))
-  expect reply_to([first, each(good(:a, 5), bad(:a, 5), good(:a, 4))]) == :refused(:order)
+  expect reply_to([first, each(good(:a, 5), bad(:a, 5))]) == :status(:waiting, 0)
+  expect reply_to([first, each(good(:a, 4), bad(:a, 4))]) == :refused(:order)
   expect reply_to([first, good(:b, 4)]) is :status(_, 0)
+}
+
+test "a good reading in the same second continues the run, and adds no time" {
+  expect reply_to(complete_hold + [good(each(Probe.all), 70)]) == :status(:ready, 60)
+}
+
+test "a bad reading in the same second stops the hold" {
+  probe = each(Probe.all)
+  events = complete_hold + [bad(probe, 70)]
+  expect reply_to(events) == :status(:waiting, 0)
+  expect reply_to(events + [:rennet(70)]) == :refused(:not_ready)
+  expect reply_to(events + [good(probe, 70), :rennet(70)]) == :refused(:not_ready)
+  expect breaks_after(events) == "1 {probe.letter},70,PH_HIGH,60"
+}
+
+test "a good reading in a bad one's second starts a run, but brings no rennet before due" {
+  stopped = complete_hold + [each(bad(:a, 70), fault(:a, 70), fault(:a, 0))]
+  expect why(stopped, 70).starts_with("OK NOT_READY 131 ")
+
+  restarted = stopped + List.filled(each(1, 2), good(:a, 70))
+  expect reply_to(restarted) == :status(:holding, 0)
+  expect why(restarted, 70) == "OK NOT_READY 131 A,70,GOOD B,70,GOOD\n"
+
+  events = restarted + [good(:a, 130), good(:b, 130)]
+  expect reply_to(events) == :status(:holding, 59)
+  expect reply_to(events + [:rennet(130)]) == :refused(:not_ready)
+  expect reply_to(events + [good(:a, 131), good(:b, 131), :rennet(131)]) == :status(:renneted, 60)
+}
+
+test "a run that starts after a bad reading's second measures its gap from the good reading" {
+  events: List<Event> = [bad(:a, 70), good(:a, 70)]
+  expect breaks_after(events + [good(:a, 130)]) == "0"
+  expect breaks_after(events + [good(:a, 131)]) == "1 A,131,SILENT,0"
+}
+
+test "a good reading may follow a bad one in the last second of all" {
+  expect why([bad(:a, 9_999_999_999), good(:a, 9_999_999_999)], 9_999_999_999)
+    == "OK NOT_READY 10000000060 A,9999999999,GOOD B,-,UNREAD\n"
+}
+
+test "any number of breaks may share a second" {
+  events = List.filled_by(20, i => if i % 2 == 0 { good(:a, 0) } else { bad(:a, 0) })
+  expect breaks_after(events) == "10{" A,0,PH_HIGH,0".repeat(8)}"
 }
 
 test "held is the time that both runs share" {
@@ -87,13 +131,14 @@ test "RENNET's ORDER wins over NOT_READY, and NOT_READY over STALE" {
 }
 
 test "a renneted vat answers DONE, even to what's out of order" {
-  late = each(good(:a, 71), bad(:b, 71), good(:a, 0), Event.rennet(70), Event.rennet(0))
+  late =
+    each(good(:a, 71), bad(:b, 71), bad(:a, 70), good(:a, 0), Event.rennet(70), Event.rennet(0))
   expect reply_to(complete_hold + [:rennet(70), late]) == :refused(:done)
 }
 
 // The owner has confirmed these two.
 test "a bad reading that's out of order leaves the vat READY" {
-  expect reply_to(complete_hold + [bad(:a, each(40, 70)), :rennet(70)]) == :status(:renneted, 60)
+  expect reply_to(complete_hold + [bad(:a, each(40, 69)), :rennet(70)]) == :status(:renneted, 60)
 }
 
 test "a time far in the future blocks rennet" {
@@ -113,8 +158,8 @@ test "a FAULT of any time stops the hold, unless the vat has had rennet" {
 test "a FAULT is dated its own time or its probe's latest, whichever is later" {
   (time, date) = each((0, 70), (70, 70), (75, 75))
   events: List<Event> = [good(:b, 0), each(good(:a, 70), bad(:a, 70), fault(:a, 70))]
-  expect reply_to(events + [fault(:a, time), good(:a, date)]) == :refused(:order)
-  expect reply_to(events + [fault(:a, time), good(:a, date + 1)]) == :status(:holding, 0)
+  expect reply_to(events + [fault(:a, time), good(:a, date - 1)]) == :refused(:order)
+  expect reply_to(events + [fault(:a, time), good(:a, date + each(0, 1))]) == :status(:holding, 0)
   expect reply_to(events + [fault(:a, time), :rennet(date - 1)]) == :refused(:order)
   expect reply_to(events + [fault(:a, time), :rennet(date)]) == :refused(:not_ready)
 }
@@ -152,6 +197,13 @@ test "a FAULT takes the place of a reading with the same date" {
   expect why(events, 5) == "OK NOT_READY 66 A,5,FAULT B,-,UNREAD\n"
 }
 
+test "of readings that share a second, WHY shows the one that arrived last" {
+  first = each(good(:a, 5), bad(:a, 5), fault(:a, 5))
+  cold = Event.reading(Reading { probe: :a, time: 5, value: :measured(650, 299) })
+  expect why([first, cold], 5) == "OK NOT_READY 66 A,5,TEMP_LOW B,-,UNREAD\n"
+  expect why([first, cold, good(:a, 5)], 5) == "OK NOT_READY 66 A,5,GOOD B,-,UNREAD\n"
+}
+
 test "a good reading that follows a silence is GOOD, and rennet is due a hold after it" {
   expect why(complete_hold + [good(:a, 131), good(:b, 130)], 131)
     == "OK NOT_READY 191 A,131,GOOD B,130,GOOD\n"
@@ -174,7 +226,7 @@ test "a break is a bad reading, one that follows a silence, or both" {
 
 test "a probe without a run has no break, and nor does a refused reading" {
   expect breaks_after([bad(:a, 0), fault(:a, 0), bad(:a, 100), good(:a, 200), fault(:b, 0)]) == "0"
-  expect breaks_after(complete_hold + [bad(:a, 70)]) == "0"
+  expect breaks_after(complete_hold + [bad(:a, 69)]) == "0"
   expect breaks_after(complete_hold + [:rennet(70), fault(:a, 71)]) == "0"
 }
 

@@ -14,12 +14,13 @@ pub proof fn no_rennet_before_due(vat: Vat, time: Time, later: [Event], now: Tim
 // P7: whatever the dates of later requests, there's no rennet until a whole hold after a FAULT.
 pub proof fn no_rennet_soon_after_fault(vat: Vat, fault: Reading, later: [Event], now: Time) {
   require fault.value is :fault
-  claim if grants(after_all(step(vat, :reading(fault)).0, later), now) {
+  claim if step(vat, :reading(fault)) returns (stopped, _)
+      and grants(after_all(stopped, later), now) {
     now > date_by_r8(vat, fault) + vat.limits.hold
   }
 
   // The FAULT puts its probe's start after its date, and every request is dated 0 or later.
-  starts_never_fall(step(vat, :reading(fault)).0, 0, later)
+  if step(vat, :reading(fault)) returns (stopped, _) { starts_never_fall(stopped, 0, later) }
 }
 
 // R10's start, as seen from `time`, is a lower bound on every run that can still lead to rennet.
@@ -34,9 +35,11 @@ proof fn starts_never_fall(vat: Vat, time: Time, later: [Event]) {
   if later.size > 0 { starts_never_fall(vat, time, later[..later.size - 1]) }
 }
 
+// A step that panics leaves the vat as it was, since the server then drops the request's draft.
 spec fn after_all(vat: Vat, events: [Event]) -> Vat {
   last = events.last() else return vat
-  step(after_all(vat, events[..events.size - 1]), last).0
+  before = after_all(vat, events[..events.size - 1])
+  if step(before, last) returns _ { step(before, last).0 } else { before }
 }
 
 spec fn grants(vat: Vat, now: Time) -> Bool { step(vat, :rennet(now)).1 is not :refused(_) }

@@ -33,8 +33,8 @@ spec fn is_good(limits: Limits, reading: Reading) -> Bool {
 spec fn obeys_r2(vat: Vat, reading: Reading) -> Bool {
   reading.value is :fault or match track_of(vat, reading.probe) {
     :unread => true
-    :bad(latest, _) => reading.time > latest
-    :good(run) => reading.time > run.latest
+    :bad(latest, _) => reading.time >= latest
+    :good(run) => reading.time >= run.latest
   }
 }
 
@@ -54,7 +54,8 @@ spec fn can_take(vat: Vat, reading: Reading) -> Bool {
 // The start of the probe's run after a good reading.
 spec fn start_by_r3(vat: Vat, reading: Reading) -> Int {
   match track_of(vat, reading.probe) {
-    :unread | :bad(_, _) => reading.time
+    :unread => reading.time
+    :bad(latest, _) => if reading.time == latest { latest + 1 } else { reading.time }
     :good(run) => if run.latest < reading.time - vat.limits.gap { reading.time } else { run.start }
   }
 }
@@ -148,15 +149,6 @@ spec fn records(entry: Break, vat: Vat, reading: Reading) -> Bool {
     and entry.trouble.is_silent == follows_silence(vat, reading)
     and names_what_is_wrong(entry.trouble, reading.value, vat.limits)
     and entry.lost == held_by_r4(vat)
-}
-
-// The most breaks that a probe can have had, since no two of its runs start in the same second.
-spec fn most_breaks(track: Track) -> Int {
-  match track {
-    :unread => 0
-    :bad(latest, _) => latest + 1
-    :good(run) => run.start
-  }
 }
 
 // Failures 9 to 12.
