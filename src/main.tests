@@ -303,6 +303,42 @@ test "of simultaneous FAULTs, each probe's first is a break, and one of them los
   })
 }
 
+test "P9: a READ whose reply was lost can be sent again on a new connection" with scenarios {
+  (line, reply, breaks) = each(
+    ("READ v1 A 70 650 310\n", "OK READY 60\n", "OK 0\n"),
+    ("READ v1 A 70 661 310\n", "OK WAITING 0\n", "OK 1 A,70,PH_HIGH,50\n"),
+    ("READ v1 A 121 650 310\n", "OK HOLDING 0\n", "OK 1 A,121,SILENT,50\n"),
+  )
+  with_server(() => {
+    hold_v1_for_50_seconds()
+    caller = net.connect("127.0.0.1", scenarios.port)
+    caller.add(line)
+    Net.close(caller)
+    wait(1s)
+    expect send("b", "STATUS v1\nBREAKS v1\n") == reply + breaks
+    expect send("b", line + "BREAKS v1\n") == reply + breaks
+  })
+}
+
+test "of simultaneous readings in one second, the first bad one is the only one to lose the hold"
+    with scenarios {
+  with_server(() => {
+    hold_v1_for_50_seconds()
+    expect send("a", "READ v1 A 70 650 310\n") == "OK READY 60\n"
+    replies = simulate(only: [], () => {
+      tasks.map_index(3, i => send("caller-{i}", "READ v1 A 70 {[661, 661, 650][i]} 310\n"))
+    })
+
+    // The good one comes first, between the bad ones, or last.
+    expect replies[0] == "OK WAITING 0\n" and replies[1] == "OK WAITING 0\n"
+    outcome = replies[2] + send("a", "STATUS v1\nBREAKS v1\n")
+    expect outcome == "OK READY 60\nOK WAITING 0\nOK 1 A,70,PH_HIGH,60\n"
+      or outcome == "OK HOLDING 0\nOK WAITING 0\nOK 2 A,70,PH_HIGH,0 A,70,PH_HIGH,60\n"
+      or outcome == "OK HOLDING 0\nOK HOLDING 0\nOK 1 A,70,PH_HIGH,60\n"
+    expect send("a", "RENNET v1 70\n") == "ERR NOT_READY\n"
+  })
+}
+
 test "CLOSE forgets a vat's breaks" with scenarios {
   with_server(() => {
     hold_v1_for_50_seconds()

@@ -136,6 +136,17 @@ test "a renneted vat answers DONE, even to what's out of order" {
   expect reply_to(complete_hold + [:rennet(70), late]) == :refused(:done)
 }
 
+test "P9: a READ that's sent again gets the same reply, and changes nothing" {
+  before = vat_after(each(List<Event>(), complete_hold, complete_hold + [fault(:a, 70)]))
+  time: Time = each(70, 71, 131)
+  event = each(good(:a, time), bad(:a, time))
+  (once, reply) = step(before, event)
+  expect reply is :status(_, _)
+  (twice, second_reply) = step(once, event)
+  expect second_reply == reply
+  expect (twice.a, twice.b, twice.breaks) == (once.a, once.b, once.breaks)
+}
+
 // The owner has confirmed these two.
 test "a bad reading that's out of order leaves the vat READY" {
   expect reply_to(complete_hold + [bad(:a, each(40, 69)), :rennet(70)]) == :status(:renneted, 60)

@@ -23,6 +23,16 @@ pub proof fn no_rennet_soon_after_fault(vat: Vat, fault: Reading, later: [Event]
   if step(vat, :reading(fault)) returns (stopped, _) { starts_never_fall(stopped, 0, later) }
 }
 
+// P9: an accepted READ that's sent again gets the same reply, and changes nothing that's stored.
+pub proof fn resending_is_harmless(vat: Vat, reading: Reading) {
+  require reading.value is :measured(_, _)
+  claim if step(vat, :reading(reading)) returns (once, reply)
+      and reply is not :refused(_)
+      and step(once, :reading(reading)) returns (twice, second_reply) {
+    second_reply == reply and twice == Vat { ..once, history: twice.history }
+  }
+}
+
 // R10's start, as seen from `time`, is a lower bound on every run that can still lead to rennet.
 proof fn starts_never_fall(vat: Vat, time: Time, later: [Event]) {
   require are_dated_from(time, later)
