@@ -23,6 +23,18 @@ pub proof fn no_rennet_soon_after_fault(vat: Vat, fault: Reading, later: [Event]
   if step(vat, :reading(fault)) returns (stopped, _) { starts_never_fall(stopped, 0, later) }
 }
 
+// Rules 3 and 14 of NOTES.md: nothing that follows a bad reading, even in the same second, lets a
+// hold include it.
+pub proof fn no_rennet_soon_after_bad_reading(vat: Vat, bad: Reading, later: [Event], now: Time) {
+  require not is_good(vat.limits, bad) and obeys_r2(vat, bad)
+  claim if step(vat, :reading(bad)) returns (stopped, _)
+      and grants(after_all(stopped, later), now) {
+    now > bad.time + vat.limits.hold
+  }
+
+  if step(vat, :reading(bad)) returns (stopped, _) { starts_never_fall(stopped, 0, later) }
+}
+
 // P9: an accepted READ that's sent again gets the same reply, and changes nothing that's stored.
 pub proof fn resending_is_harmless(vat: Vat, reading: Reading) {
   require reading.value is :measured(_, _)

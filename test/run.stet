@@ -25,6 +25,7 @@ fn main() {
   report_for_a_day(client)
   race_for_rennet(port)
   break_for_a_day(client)
+  break_within_a_second(client)
   if exec.stop(server, :term, 10s) is not :exited(0) { panic("the server didn't stop cleanly") }
 }
 
@@ -118,6 +119,18 @@ fn break_for_a_day(client: net.Conn) {
   // Each reply is over 256 bytes, and together they're more than a connection's memory limit.
   listed = List.filled_by(8, i => " A,{last_time - 3 * i},SILENT+PH_HIGH+TEMP_HIGH,0").join("")
   exchange(client, "BREAKS v\n".repeat(4000), "OK {count}{listed}\n".repeat(4000))
+}
+
+// Any number of readings may share a second. Here 100,000 breaks share the last one.
+fn break_within_a_second(client: net.Conn) {
+  exchange(client, "CLOSE v\nOPEN v 0 0 0 0 {hold} 1\n", "OK\nOK WAITING 0\n")
+  pair = "READ v A {last_time} 0 0\nREAD v A {last_time} 1 0\n"
+  for _ in 0..250 {
+    exchange(client, pair.repeat(400), "OK WAITING 0\n".repeat(800))
+  }
+
+  listed = " A,{last_time},PH_HIGH,0".repeat(8)
+  exchange(client, "BREAKS v\n", "OK 100000{listed}\n")
 }
 
 fn exchange(client: net.Conn, requests: Str, expected: Str) {
