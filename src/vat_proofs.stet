@@ -19,6 +19,7 @@ proof fn r6_is_a_hold(vat: Vat, now: Int) {
       covers(vat.a, began, now, vat.limits) and covers(vat.b, began, now, vat.limits)
     }
   } by {
+    // The prover can do without this lemma, but it tells a reader why.
     hold_is_in_run(vat.a, began, now, :a, vat.history, vat.limits)
     hold_is_in_run(vat.b, began, now, :b, vat.history, vat.limits)
   }
