@@ -37,46 +37,45 @@ A connection stays open however long it's silent. NOTES.md has the choices that 
 - **Ask WHY, and not STATUS, whether rennet would be granted.** STATUS is given no time, so a vat whose probes died an hour ago can still show READY. Nor is that silence a break until the probe reports again.
 
 ## What's proved
-Of the step function in src/vat.stet, for every vat record and every in-range READ, FAULT or RENNET:
-- RENNET is granted exactly when R6 allows, and the grant leaves `held` as it was (P1).
-- A refusal leaves the record as it was (P2), and is the first of DONE, ORDER, NOT_READY and STALE that applies.
-- On an unrenneted vat, a bad reading that obeys R2 gives WAITING with `held` 0 (P3). So does every FAULT, which is dated as R8 says.
-- Readings are accepted, runs start and continue, and the phase and `held` are reported, as R1 to R5 say.
-- A vat is never renneted unless both probes' runs cover the same whole hold. Once it is, every READ, FAULT and RENNET gets DONE.
-- Each break is counted and goes first in the list, with its probe, date, trouble and `lost`, as R11 says. Just the last eight are kept, and nothing else changes the list or the count.
-- `held` never falls without a break being recorded, whose `lost` is the `held` that there was (P8).
-- An accepted READ that's sent again at once gets the same reply, and changes nothing that's stored (P9).
-- The step function never panics, except at a vat's 2^63rd break, which its count can't hold.
+P1 to P9 are SPEC.md's promises, and R1 to R11 are its rules. Three limits apply to everything here:
+- **Only accepted readings count.** A bad reading that's refused, or that the server hasn't got to yet, doesn't stop rennet. A FAULT counts as a bad reading.
+- **Every time is one that a caller gave.** Nothing checks it against a clock. Readings that share a second count in the order of their arrival.
+- **The proofs cover what a line means, and what's decided.** Receiving lines, taking them one at a time, and writing each reply's text are only tested.
 
-Of WHY, for every vat record and time:
-- A renneted vat gets DONE. Any other gets GO exactly when that RENNET would be granted, and otherwise the refusal that RENNET would get (P6).
-- `due` and each probe's latest time and state are as R9 and R10 say. WHY never panics.
+Rennet, from a vat's OPEN until its CLOSE:
+- RENNET is granted exactly when all of these are true (P1):
+  - Both probes have reported good readings through the same whole hold.
+  - From that hold's start until the request, neither has had a bad reading, or a silence longer than the gap.
+  - No reading is dated after the request.
+  - The vat hasn't had rennet already.
+- After a grant, `held` stays as it was, and every READ, FAULT, RENNET and WHY gets DONE.
+- After a bad reading or a FAULT, there's no rennet until more than a whole hold after its date, even if good readings follow in the same second (P7).
 
-Of any number of later READs, FAULTs and RENNETs, until the vat is closed (src/vat_promises.stet):
-- If they're all dated WHY's time or later, none gets rennet before `due` (P6).
-- Whatever their dates, none gets rennet until more than a whole hold after a FAULT's date (P7), or after an accepted bad reading's, even if good ones follow in the same second.
+Readings, until the vat gets rennet:
+- A READ is accepted unless it's dated before its probe's latest reading. A FAULT is always accepted, and is dated no earlier than that reading.
+- A bad reading or a FAULT gives WAITING with `held` 0 (P3).
+- Runs, `held` and the phase follow R1 to R5, and STATUS reports the last two.
+- An accepted READ that's sent again, with nothing in between, gets the same reply and changes nothing (P9).
 
-Of all the readings that a vat has accepted since its OPEN, for any limits, hold and gap (src/vat_history.stet):
-- An unrenneted vat gets rennet exactly when both probes have reported through the same whole hold, neither has had a bad reading or a silence longer than the gap from the hold's start until the request, and no reading is later than the request.
-- A stored run covers only good readings, has no silence longer than the gap, and goes back as far as R3 allows.
-- All times are the ones that callers give, and readings that share a second count in the order of their arrival. A FAULT counts as a bad reading. A reading that's refused isn't counted, even a bad one that got ORDER or RANGE. The list of readings exists only in the proofs, so it takes no memory.
+WHY and BREAKS:
+- WHY says GO exactly when that RENNET would be granted, and otherwise gives RENNET's refusal (P6).
+- So long as later requests are dated WHY's time or later, there's no rennet before `due` (P6).
+- `due`, and each probe's latest time and state, follow R9 and R10.
+- BREAKS counts every break, and gives the last eight, newest first, with the details in R11.
+- `held` never falls without a break that records how much was lost (P8).
 
-Of the table of vats in src/creamery.stet, for every parsed request:
-- OPEN gets EXISTS if the vat is there, and otherwise FULL if there are 64. Otherwise it adds a vat with the given limits, and no readings or breaks. Any other command on an absent vat gets NO_VAT.
-- READ, FAULT and RENNET on an open vat keep the step function's record and give its reply.
-- STATUS reports the vat's phase and `held`, and WHY and BREAKS answer from the vat that they name. CLOSE deletes the vat in any phase and frees its place, and nothing else undoes a grant.
-- STATUS, WHY, BREAKS and refused requests change no vat, and no request changes a vat that it doesn't name.
-- There are never more than 64 vats.
-- Nothing panics, except that the library's table may when it's written, as when memory is short, and the step function at that 2^63rd break.
+Vats and requests:
+- A valid line is taken as the request that it spells. Any other gets the first of UNKNOWN, MISSING, MALFORMED and RANGE that applies.
+- A valid request that's refused gets the first of SPEC.md's other failures that applies.
+- OPEN adds a vat with the given limits and no readings or breaks, unless its name is taken or there are already 64.
+- CLOSE deletes a vat in any phase, and frees its name and its place. Nothing else undoes a grant.
+- A refused request changes nothing (P2), and nor do STATUS, WHY and BREAKS. No request changes a vat that it doesn't name.
+- Parsing and carrying out a request never panic, except at a vat's 2^63rd break, or if the library's table of vats does, as when memory is short.
 
-Of the parser in src/request.stet, for every line:
-- A valid line gives the request that it spells, with each value in its place. Any other gets the first of UNKNOWN, MISSING, MALFORMED and RANGE that applies.
-- The parser never panics.
-
-The proofs stop at parsed requests and their answers. None covers src/talk.stet or src/main.stet, which join these parts to the network, or the text of a reply, which includes the trouble words and their order.
+The claims are in src/vat.stet, src/vat_promises.stet, src/breaks.stet, src/creamery.stet and src/request.stet.
 
 ## What's only tested
-- Cutting the input into lines, TOO_LONG, the text of the replies, and that each finished line gets one reply, in order, however the bytes are split, however long its caller pauses, and if it's slow to read.
+- Cutting the input into lines, TOO_LONG, the text of the replies, and that each finished line gets one reply, in order, however the bytes are split, however long its caller pauses, and if it waits 55 seconds before reading its replies. A caller that keeps reading them slowly isn't tested, and can lose some (REVIEWS.md).
 - Replies to made-up sessions match a model that keeps every reading (P4). Some sessions are busy and have damaged lines, and others take their limits, holds, gaps and times from the whole of their ranges. At each grant, the test also checks the readings themselves for an uninterrupted hold.
 - Requests take effect one at a time. Of simultaneous RENNETs exactly one is granted (P5), both on a simulated network and with 200 real connections. Simultaneous FAULTs, simultaneous READs with one date, and either racing with RENNET, are tried on the simulated one. So is sending a READ again on a new connection.
 - The finished lines that reach the server are carried out if their caller hangs up or stops reading, and an unfinished line isn't (R7). TCP itself may lose lines on their way, as "Writing a controller" says.
