@@ -31,3 +31,25 @@ SPEC.md, README.md or NOTES.md allows each of these, but each could spoil a batc
 - **A reading can be lost by hanging up before its reply.** Nine separate writes and a close lost the last, a bad reading, in 69 runs of 300. With TCP_NODELAY on the caller's socket, none was lost.
 - **A full server turns away a new caller's FAULT,** while a caller that's already connected can get rennet. With 128 file descriptors, it was full at 80 connections, and idle ones are never dropped.
 - **One time far in the future blocks a vat until CLOSE.** After `FAULT v A 9999999999`, A's correct readings and RENNET get ORDER.
+
+## 2027-01-06, second review, of 6e70ecf
+I found no new bug. The code hasn't changed since the review above, so its two bugs are still open. I didn't repeat its trials.
+
+### What I tried, on the built server
+- Three lasting connections that opened, broke and closed 1.28 million differently named vats, and two that took turns at one vat for 300,000 breaks. Memory stayed under 3 MB, in the release build too.
+- A browser's request with `CLOSE v` in its body, with URLs of up to 2 MB, split at each byte around the end of its first line. None got a reply or closed the vat. Also HTTP after the first line, a byte order mark and TCP urgent data.
+- Callers that read no replies, with a bad reading behind 20,000 to 3 million lines, with and without TCP_NODELAY. It counted within 70 seconds, unless the caller hung up with it unsent, as README.md warns.
+- 4,500 callers that sent a FAULT and closed, reset or half-closed at once, some before the server had accepted them. Every FAULT counted.
+- New callers' FAULTs while 200 connections flooded the server. All were answered, within half a second.
+- 12,000 connections, each partway through a RENNET, with one grant. Then 200,000 short connections, which left no descriptor open.
+- Callers that were partway through a later line while the server was full, and 11 minutes of silence. Each kept its connection.
+- SIGTERM and SIGINT with callers stalled, flooding or partway through a line, and an immediate restart on that port. Also odd values of PORT, a second copy, and a log that nobody reads.
+
+### For the owner to decide
+SPEC.md, README.md or NOTES.md allows each of these, and I saw them all. Except where it says otherwise, the vat is `OPEN v 640 660 300 330 60 60`, with good readings of both probes at 0 and 60.
+- **A RENNET can overtake a FAULT that was sent before it, even on an idle server.** Send `FAULT v A 60` on a new connection, and straight afterward `RENNET v 60` on one that's already open. Rennet was granted, and the FAULT got DONE, in 28 runs of 2,000. With both connections already open, it never was. The controller has to read the FAULT's reply before anyone asks for rennet.
+- **One batch can get rennet twice, across a restart.** After `OK RENNETED 60`, restart the server and send the same six lines again, as a controller that replays its log would. RENNET is granted again at once. R7's "every hold begins again" doesn't make anyone wait, and rule 4 of NOTES.md holds only until a restart.
+- **The last batch's readings can start the next batch's hold.** After the grant, CLOSE and OPEN the vat, and send both probes' READs at 60 again, as if their replies had been lost. With good readings at 120, `RENNET v 120` is granted on one sample per probe of the new batch. README.md's advice on resending doesn't warn of this.
+- **A vat's limits can't be checked.** With `OPEN v 0 1400 0 1000 60 60` left open, the OPEN above gets EXISTS, just as it would if it had been resent after a lost reply. A controller that carries on gets rennet at pH 7.00, and WHY shows both probes as GOOD.
+- **A stalled connection's CLOSE can delete the next batch.** Send 50,000 STATUS lines and `CLOSE v`, read nothing, and leave that connection open. On another, CLOSE and OPEN the vat and begin a new hold. A minute later it's NO_VAT.
+- **A bad reading from before the grant can go unrecorded.** After `READ v A 120 650 310`, `RENNET v 120` is granted. A late `READ v B 61 700 310` then gets DONE, and BREAKS says `OK 0`, though the pH was too high 59 seconds before the grant.
