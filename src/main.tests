@@ -53,6 +53,16 @@ test "the owner's example session, and then the tickets' cases" with scenarios {
     expect send("a", "READ v2 B 163 650 299\n") == "OK WAITING 0\n"
     expect send("a", "BREAKS v2\n")
       == "OK 3 B,163,TEMP_LOW,0 A,162,SILENT+PH_LOW+TEMP_HIGH,0 A,100,FAULT,0\n"
+
+    expect send("b", "READ v2 B 163 650 310\n") == "OK WAITING 0\n"
+    expect send("a", "WHY v2 163\n") == "OK NOT_READY 224 A,163,GOOD B,163,TEMP_LOW\n"
+    expect send("a", "FAULT v2 B 160\n") == "OK WAITING 0\n"
+    expect send("a", "READ v2 B 163 650 310\n") == "OK WAITING 0\n"
+    expect send("a", "WHY v2 170\n") == "OK NOT_READY 230 A,163,GOOD B,163,FAULT\n"
+    expect send("a", "READ v2 A 223 650 310\n") == "OK WAITING 0\n"
+    expect send("a", "READ v2 B 223 650 310\n") == "OK HOLDING 0\n"
+    expect send("a", "BREAKS v2\n")
+      == "OK 3 B,163,TEMP_LOW,0 A,162,SILENT+PH_LOW+TEMP_HIGH,0 A,100,FAULT,0\n"
   })
 }
 
@@ -101,6 +111,27 @@ test "the spec's example with a bad reading in the same second" with scenarios {
     expect send("b", "RENNET v1 70\nBREAKS v1\n") == "ERR NOT_READY\nOK 1 A,70,PH_HIGH,60\n"
     expect send("a", "READ v1 A 70 650 310\nWHY v1 70\n")
       == "OK HOLDING 0\nOK NOT_READY 131 A,70,GOOD B,70,GOOD\n"
+  })
+}
+
+// Opens v, with a gap of two holds, and makes it READY.
+fn make_v_ready() {
+  expect send("a", "OPEN v 640 660 300 330 60 120\nREAD v A 0 650 310\nREAD v B 0 650 310\n")
+    == "OK WAITING 0\nOK WAITING 0\nOK HOLDING 0\n"
+  expect send("a", "READ v A 60 650 310\nREAD v B 60 650 310\n") == "OK HOLDING 0\nOK READY 60\n"
+}
+
+test "an old READ that's sent again doesn't shorten the hold after a FAULT or a bad reading"
+    with scenarios {
+  (line, trouble) = each(("FAULT v A 60\n", "FAULT"), ("READ v A 60 700 310\n", "PH_HIGH"))
+  with_server(() => {
+    make_v_ready()
+    expect send("a", line) == "OK WAITING 0\n"
+    resent = send("a", "READ v A 60 650 310\nWHY v 60\n")
+    later = send("a", "READ v A 121 650 310\nREAD v B 121 650 310\n")
+    expect send("a", "RENNET v 121\n") == "ERR NOT_READY\n"
+    expect resent == "OK WAITING 0\nOK NOT_READY 121 A,60,{trouble} B,60,GOOD\n"
+    expect later == "OK HOLDING 0\n".repeat(2)
   })
 }
 
