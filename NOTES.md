@@ -20,6 +20,7 @@
 14. On an unrenneted vat, a bad reading dated the same second as its probe's latest always stops the hold.
 15. An accepted READ that's sent again, with nothing in between, gets the same reply and changes nothing.
 16. A READ dated before its probe's latest reading is refused, and changes nothing.
+17. After a bad reading or a FAULT, there's no rennet until a whole hold after a good reading of that probe with a later date.
 
 ## Other rules that a user would notice
 - A CR before the LF counts toward a line's 256 bytes.

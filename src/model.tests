@@ -219,7 +219,7 @@ fn ModelVat.had_safe_hold(self) -> Bool {
   for second in seconds.filter(each => began <= each <= began + @hold()) {
     for probe in ["A", "B"] {
       is_watched = @samples.any(sample => {
-        sample.probe == probe and sample.is_good() and second - @gap() <= sample.time <= second
+        sample.probe == probe and second - @gap() <= sample.time <= second and @is_trusted(sample)
       })
 
       if not is_watched { return false }
@@ -227,4 +227,8 @@ fn ModelVat.had_safe_hold(self) -> Bool {
   }
 
   true
+}
+
+fn ModelVat.is_trusted(self, sample: Sample) -> Bool {
+  @samples.all(other => other.probe != sample.probe or other.is_good() or other.time < sample.time)
 }

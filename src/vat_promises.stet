@@ -35,6 +35,23 @@ pub proof fn no_rennet_soon_after_bad_reading(vat: Vat, bad: Reading, later: [Ev
   if step(vat, :reading(bad)) returns (stopped, _) { starts_never_fall(stopped, 0, later) }
 }
 
+// Rule 17 of NOTES.md: after a bad reading or a FAULT, there's no rennet until a whole hold after a
+// good reading of that probe with a later date.
+pub proof fn hold_needs_a_later_good_reading(vat: Vat, bad: Reading, later: [Event], now: Time) {
+  require not is_good(vat.limits, bad) and obeys_r2(vat, bad)
+  claim if step(vat, :reading(bad)) returns (stopped, _)
+      and grants(after_all(stopped, later), now) {
+    has_good_in(date_by_r8(vat, bad) + 1, now - vat.limits.hold, bad.probe, later, vat.limits)
+  }
+
+  if step(vat, :reading(bad)) returns (stopped, _) {
+    starts_never_fall(stopped, 0, later)
+    if not vat.is_renneted {
+      runs_start_at_later_readings(stopped, bad.probe, date_by_r8(vat, bad), later)
+    }
+  }
+}
+
 // P9: an accepted READ that's sent again gets the same reply, and changes nothing that's stored.
 pub proof fn resending_is_harmless(vat: Vat, reading: Reading) {
   require reading.value is :measured(_, _)
@@ -55,6 +72,32 @@ proof fn starts_never_fall(vat: Vat, time: Time, later: [Event]) {
   claim start_by_r10(last.b, time, vat.limits) >= start_by_r10(vat.b, time, vat.limits)
 
   if later.size > 0 { starts_never_fall(vat, time, later[..later.size - 1]) }
+}
+
+// Once a probe has had a bad reading at `date`, any run that it has began with a later good one.
+proof fn runs_start_at_later_readings(vat: Vat, probe: Probe, date: Time, later: [Event]) {
+  require track_of(vat, probe) is :bad(latest, _) and latest == date
+
+  spec last = after_all(vat, later)
+  claim last.limits == vat.limits
+  claim match track_of(last, probe) {
+    :unread => false
+    :bad(latest, _) => latest >= date
+    :good(run) => run.start > date and has_good_in(date + 1, run.start, probe, later, vat.limits)
+  }
+
+  if later.size > 0 {
+    runs_start_at_later_readings(vat, probe, date, later[..later.size - 1])
+  }
+}
+
+spec fn has_good_in(first: Int, last: Int, probe: Probe, events: [Event], limits: Limits) -> Bool {
+  any event in events {
+    event is :reading(reading)
+      and reading.probe == probe
+      and first <= reading.time <= last
+      and is_good(limits, reading)
+  }
 }
 
 // A step that panics leaves the vat as it was, since the server then drops the request's draft.
