@@ -1,7 +1,7 @@
 # Notes
 
 ## Open questions about the spec
-- **May a hold include the second of a bad reading?** The ticket "Take a second reading in the same second" has a good READ start a run as any other does, which would be at its own time. After a bad reading or a FAULT in that same second, that breaks rule 10: with a hold of 60 and a bad reading at 162, WHY says that rennet is due at 223, as the ticket's own case expects, but a good READ at 162 would let it come at 222. That hold would also include the bad reading's second, against rule 1. So the rules are kept: such a READ is accepted, becomes the latest reading and starts a run, but the run starts at the next second (R3). To count from the same second, R10's `due` would have to be a second earlier, and rule 1 would have to allow it.
+- **What does a good READ in a bad reading's second get, once its probe has a later reading?** The ticket "Rennet comes too early after a FAULT" gives `OK WAITING 0` to any good READ dated that second. But after a later reading that clashes with rule 16, and the vat may not be WAITING. So the rule is kept, and the READ gets ORDER. Either way it changes nothing.
 
 ## Rules that must always hold
 1. Rennet is never allowed until both probes have stayed within the limits, with no silence longer than the gap, through the same whole hold.
@@ -26,7 +26,7 @@
 - A CR before the LF counts toward a line's 256 bytes.
 - A number of any length is well formed, so one that's too large gets RANGE. A sign makes it MALFORMED.
 - A bad reading counts as its probe's latest reading, both for R2 and for RENNET's ORDER.
-- A READ or a FAULT with the same date as its probe's latest reading takes that reading's place in WHY. So a good READ can take a FAULT's place, though rule 11 still holds.
+- A bad READ or a FAULT with the same date as its probe's latest reading takes that reading's place in WHY.
 - A time far in the future is accepted, in a READ or a FAULT. That probe's correct readings then get ORDER, and so does RENNET, until the vat is closed and opened again.
 - A vat that's closed and opened again is a new vat, so no earlier FAULT or `due` binds it.
 - A connection that begins as HTTP, TLS or STUN does is closed without a reply, so that a web page in a browser on the same machine can't send commands. That's the only exception to rules 7 and 8.

@@ -29,17 +29,18 @@ It listens on 127.0.0.1, with no sign-in, and keeps its vats only in memory. Try
 A connection stays open however long it's silent. NOTES.md has the choices that the spec left open.
 
 ## Writing a controller
-- **A READ whose reply was lost can be sent again,** on any connection. If the first was accepted and nothing has come in between, the second gets the same reply and changes nothing. Send it before anything newer for that probe. After a reading with a later date it gets ORDER, and after another in the same second it counts as the latest, so an old good one would start a run after a bad one or a FAULT.
-- **Readings may share a second,** so send every sample, in the order that you took them. Only a READ that's dated before its probe's latest gets ORDER. A hold never includes a second that had a bad reading, so a good one later in that second starts its run at the next.
+- **A READ whose reply was lost can be sent again,** on any connection. If the first was accepted and nothing has come in between, the second gets the same reply and changes nothing. Send it before anything newer for that probe, since after a reading with a later date it gets ORDER.
+- **Readings may share a second,** so send every sample, in the order that you took them. Only a READ that's dated before its probe's latest gets ORDER.
+- **A good READ in the same second as a bad one or a FAULT changes nothing.** The server can't tell it from an old READ that's sent again. It gets `OK WAITING 0`, and WHY still shows the trouble. The probe's next run starts at its first good reading with a later date.
 - **Send FAULT when a bad or impossible reading is refused.** A READ that gets ORDER, RANGE or MALFORMED changes nothing, so the hold goes on and the vat can still get rennet. `FAULT vat probe time` stops the hold, and never gets ORDER. Give it the present time, since a time far in the future blocks the vat until CLOSE.
 - **Read replies while you send.** Once unread replies back up, your later lines wait for up to 60 seconds, and meanwhile another caller can get rennet past a bad reading among them. After that you lose the remaining replies, and the connection.
 - **A reading surely counts only once you've read its reply.** If you hang up with replies unread, TCP drops what your own system hadn't sent yet. Hanging up after just nine separate writes sometimes loses the last.
 - **Ask WHY, and not STATUS, whether rennet would be granted.** STATUS is given no time, so a vat whose probes died an hour ago can still show READY. Nor is that silence a break until the probe reports again.
 
 ## What's proved
-P1 to P9 are SPEC.md's promises, and R1 to R11 are its rules. Three limits apply to everything here:
+P1 to P10 are SPEC.md's promises, and R1 to R11 are its rules. Three limits apply to everything here:
 - **Only accepted readings count.** A bad reading that's refused, or that the server hasn't got to yet, doesn't stop rennet. A FAULT counts as a bad reading.
-- **Every time is one that a caller gave.** Nothing checks it against a clock. Readings that share a second count in the order of their arrival.
+- **Every time is one that a caller gave.** Nothing checks it against a clock.
 - **The proofs cover what a line means, and what's decided.** Receiving lines, taking them one at a time, and writing each reply's text are only tested.
 
 Rennet, from a vat's OPEN until its CLOSE:
@@ -49,11 +50,11 @@ Rennet, from a vat's OPEN until its CLOSE:
   - No reading is dated after the request.
   - The vat hasn't had rennet already.
 - After a grant, `held` stays as it was, and every READ, FAULT, RENNET and WHY gets DONE.
-- After a bad reading or a FAULT, there's no rennet until more than a whole hold after its date, even if good readings follow in the same second (P7).
+- After a bad reading or a FAULT, there's no rennet until a whole hold after a good reading of that probe with a later date (P7 and P10).
 
 Readings, until the vat gets rennet:
 - A READ is accepted unless it's dated before its probe's latest reading. A FAULT is always accepted, and is dated no earlier than that reading.
-- A bad reading or a FAULT gives WAITING with `held` 0 (P3).
+- A bad reading or a FAULT gives WAITING with `held` 0 (P3). While that's its probe's latest reading, a good READ in the same second gets the same reply and changes nothing.
 - Runs, `held` and the phase follow R1 to R5, and STATUS reports the last two.
 - An accepted READ that's sent again, with nothing in between, gets the same reply and changes nothing (P9).
 
@@ -79,4 +80,4 @@ The claims are in src/vat.stet, src/vat_promises.stet, src/breaks.stet, src/crea
 - Replies to made-up sessions match a model that keeps every reading (P4). Some sessions are busy and have damaged lines, and others take their limits, holds, gaps and times from the whole of their ranges. At each grant, the test also checks the readings themselves for an uninterrupted hold.
 - Requests take effect one at a time. Of simultaneous RENNETs exactly one is granted (P5), both on a simulated network and with 200 real connections. Simultaneous FAULTs, simultaneous READs with one date, and either racing with RENNET, are tried on the simulated one. So is sending a READ again on a new connection.
 - The finished lines that reach the server are carried out if their caller hangs up or stops reading, and an unfinished line isn't (R7). TCP itself may lose lines on their way, as "Writing a controller" says.
-- Restarts, and that a caller that stops reading is disconnected. test/run.stet also gives the built server 64 vats, a 64 MiB line, a day's readings, a day's breaks and 100,000 breaks in one second.
+- Restarts, and that a caller that stops reading is disconnected. test/run.stet also gives the built server 64 vats, a 64 MiB line, a day's readings, a day's breaks and 200,000 readings in one second.

@@ -110,7 +110,7 @@ test "the spec's example with a bad reading in the same second" with scenarios {
       == "OK READY 60\nOK WAITING 0\n"
     expect send("b", "RENNET v1 70\nBREAKS v1\n") == "ERR NOT_READY\nOK 1 A,70,PH_HIGH,60\n"
     expect send("a", "READ v1 A 70 650 310\nWHY v1 70\n")
-      == "OK HOLDING 0\nOK NOT_READY 131 A,70,GOOD B,70,GOOD\n"
+      == "OK WAITING 0\nOK NOT_READY 131 A,70,PH_HIGH B,70,GOOD\n"
   })
 }
 
@@ -360,12 +360,11 @@ test "of simultaneous readings in one second, the first bad one is the only one 
       tasks.map_index(3, i => send("caller-{i}", "READ v1 A 70 {[661, 661, 650][i]} 310\n"))
     })
 
-    // The good one comes first, between the bad ones, or last.
+    // The good one comes first, or else changes nothing.
     expect replies[0] == "OK WAITING 0\n" and replies[1] == "OK WAITING 0\n"
     outcome = replies[2] + send("a", "STATUS v1\nBREAKS v1\n")
     expect outcome == "OK READY 60\nOK WAITING 0\nOK 1 A,70,PH_HIGH,60\n"
-      or outcome == "OK HOLDING 0\nOK WAITING 0\nOK 2 A,70,PH_HIGH,0 A,70,PH_HIGH,60\n"
-      or outcome == "OK HOLDING 0\nOK HOLDING 0\nOK 1 A,70,PH_HIGH,60\n"
+      or outcome == "OK WAITING 0\nOK WAITING 0\nOK 1 A,70,PH_HIGH,60\n"
     expect send("a", "RENNET v1 70\n") == "ERR NOT_READY\n"
   })
 }

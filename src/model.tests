@@ -113,6 +113,9 @@ fn ModelVat.read(edit self, probe: Str, time: Int, ph: Int, temperature: Int) ->
   if ph > @limits[1] { words.push("PH_HIGH") }
   if temperature < @limits[2] { words.push("TEMP_LOW") }
   if temperature > @limits[3] { words.push("TEMP_HIGH") }
+  had_trouble =
+    @samples.any(sample => sample.probe == probe and sample.time == time and not sample.is_good())
+  if had_trouble and words.is_empty() { return "OK WAITING 0" }
   @samples.push(Sample { probe, time, words })
   @status()
 }
@@ -183,12 +186,8 @@ fn ModelVat.run(self, probe: Str) -> List<Int> {
   times
 }
 
-// A run starts at its first reading, or a second later if the probe had a bad one in that second.
 fn ModelVat.run_start(self, probe: Str) -> Int {
-  first = @run(probe).last() else panic("the probe has a run")
-  is_spoiled =
-    @samples.any(sample => sample.probe == probe and sample.time == first and not sample.is_good())
-  if is_spoiled { first + 1 } else { first }
+  @run(probe).last() else panic("the probe has a run")
 }
 
 fn ModelVat.held(self) -> Int {

@@ -29,9 +29,8 @@ pub type Value = measured(ph: Ph, temperature: Temperature) | fault
 pub data Reading { probe: Probe, time: Time, value: Value }
 pub type Event = reading(Reading) | rennet(time: Time)
 
-// An unbroken series of one probe's good readings, by its start and the time of its latest. It
-// starts at its first, or a second later if a bad reading came in that second (R3).
-data Run { start: Int, latest: Time } where 0 <= start <= latest + 1
+// An unbroken series of one probe's good readings, by the times of its first and its latest.
+data Run { start: Time, latest: Time } where start <= latest
 
 // All that's kept of one probe's readings.
 type Track = unread | bad(latest: Time, value: Value) | good(Run)
@@ -97,11 +96,16 @@ pub fn step(vat: Vat, event: Event) -> (Vat, Reply) {
   // probe's latest reading.
   claim if event is :reading(reading) { (result.1 is not :refused(_)) == can_take(vat, reading) }
 
-  // R3: a good reading continues its probe's run, or else starts one.
+  // R3: a good reading changes nothing that's stored if its probe had a bad one in that second.
+  // Any other continues its probe's run, or else starts one.
   claim if event is :reading(reading) and can_take(vat, reading) and is_good(vat.limits, reading) {
-    track_of(result.0, reading.probe) is :good(run)
-      and run.latest == reading.time
-      and run.start == start_by_r3(vat, reading)
+    if has_bad_since(reading.time, reading.probe, vat.history, vat.limits) {
+      result.1 == :status(:waiting, 0) and result.0 == Vat { ..vat, history: result.0.history }
+    } else {
+      track_of(result.0, reading.probe) is :good(run)
+        and run.latest == reading.time
+        and run.start == start_by_r3(vat, reading)
+    }
   }
 
   // The history gains each accepted reading, with its date, and nothing else.
@@ -292,7 +296,7 @@ fn Track.after(self, reading: Reading, limits: Limits) -> Track {
     return :good(Run { ..run, latest: reading.time })
   }
 
-  // A hold never includes a bad reading's second, and WHY's `due` relies on that.
-  start = if self is :bad(latest, _) { max(reading.time, latest + 1) } else { reading.time }
-  :good(Run { start, latest: reading.time })
+  // A good reading in a bad one's second may be an older one that was sent again (R3).
+  if self is :bad(latest, _) and reading.time == latest { return self }
+  :good(Run { start: reading.time, latest: reading.time })
 }

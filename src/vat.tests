@@ -73,34 +73,39 @@ test "a bad reading in the same second stops the hold" {
   expect breaks_after(events) == "1 {probe.letter},70,PH_HIGH,60"
 }
 
-test "a good reading in a bad one's second starts a run, but brings no rennet before due" {
+test "a good reading in a bad one's second changes nothing, and the next starts the run" {
   stopped = complete_hold + [each(bad(:a, 70), fault(:a, 70), fault(:a, 0))]
   expect why(stopped, 70).starts_with("OK NOT_READY 131 ")
 
-  restarted = stopped + List.filled(each(1, 2), good(:a, 70))
-  expect reply_to(restarted) == :status(:holding, 0)
-  expect why(restarted, 70) == "OK NOT_READY 131 A,70,GOOD B,70,GOOD\n"
+  resent = stopped + List.filled(each(1, 2), good(:a, 70))
+  expect reply_to(resent) == :status(:waiting, 0)
+  expect why(resent, 70) == why(stopped, 70)
+  expect reply_to(resent + [good(:a, 130), good(:b, 130)]) == :status(:holding, 0)
 
-  events = restarted + [good(:a, 130), good(:b, 130)]
+  events = resent + [good(:a, 71), good(:a, 130), good(:b, 130)]
   expect reply_to(events) == :status(:holding, 59)
   expect reply_to(events + [:rennet(130)]) == :refused(:not_ready)
   expect reply_to(events + [good(:a, 131), good(:b, 131), :rennet(131)]) == :status(:renneted, 60)
 }
 
-test "a run that starts after a bad reading's second measures its gap from the good reading" {
-  events: List<Event> = [bad(:a, 70), good(:a, 70)]
-  expect breaks_after(events + [good(:a, 130)]) == "0"
-  expect breaks_after(events + [good(:a, 131)]) == "1 A,131,SILENT,0"
+test "a good reading in a bad one's second leaves no run for a silence to break" {
+  expect breaks_after([bad(:a, 70), good(:a, 70), good(:a, each(130, 131))]) == "0"
+}
+
+test "a good reading in a bad one's second is out of order once there's a later one" {
+  expect reply_to([bad(:a, 70), good(:a, 71), good(:a, 70)]) == :refused(:order)
 }
 
 test "a good reading may follow a bad one in the last second of all" {
   expect why([bad(:a, 9_999_999_999), good(:a, 9_999_999_999)], 9_999_999_999)
-    == "OK NOT_READY 10000000060 A,9999999999,GOOD B,-,UNREAD\n"
+    == "OK NOT_READY 10000000060 A,9999999999,PH_HIGH B,-,UNREAD\n"
 }
 
-test "any number of breaks may share a second" {
-  events = List.filled_by(20, i => if i % 2 == 0 { good(:a, 0) } else { bad(:a, 0) })
-  expect breaks_after(events) == "10{" A,0,PH_HIGH,0".repeat(8)}"
+test "once a second has had a bad reading, no more in it are breaks" {
+  trouble = each(bad(:a, 0), fault(:a, 0))
+  events = [good(:a, 0), bad(:a, 0)]
+    + List.filled_by(18, i => if i % 2 == 0 { good(:a, 0) } else { trouble })
+  expect breaks_after(events) == "1 A,0,PH_HIGH,0"
 }
 
 test "held is the time that both runs share" {
@@ -170,7 +175,8 @@ test "a FAULT is dated its own time or its probe's latest, whichever is later" {
   (time, date) = each((0, 70), (70, 70), (75, 75))
   events: List<Event> = [good(:b, 0), each(good(:a, 70), bad(:a, 70), fault(:a, 70))]
   expect reply_to(events + [fault(:a, time), good(:a, date - 1)]) == :refused(:order)
-  expect reply_to(events + [fault(:a, time), good(:a, date + each(0, 1))]) == :status(:holding, 0)
+  expect reply_to(events + [fault(:a, time), good(:a, date)]) == :status(:waiting, 0)
+  expect reply_to(events + [fault(:a, time), good(:a, date + 1)]) == :status(:holding, 0)
   expect reply_to(events + [fault(:a, time), :rennet(date - 1)]) == :refused(:order)
   expect reply_to(events + [fault(:a, time), :rennet(date)]) == :refused(:not_ready)
 }
@@ -208,11 +214,11 @@ test "a FAULT takes the place of a reading with the same date" {
   expect why(events, 5) == "OK NOT_READY 66 A,5,FAULT B,-,UNREAD\n"
 }
 
-test "of readings that share a second, WHY shows the one that arrived last" {
+test "of readings that share a second, WHY shows the bad one that arrived last" {
   first = each(good(:a, 5), bad(:a, 5), fault(:a, 5))
   cold = Event.reading(Reading { probe: :a, time: 5, value: :measured(650, 299) })
   expect why([first, cold], 5) == "OK NOT_READY 66 A,5,TEMP_LOW B,-,UNREAD\n"
-  expect why([first, cold, good(:a, 5)], 5) == "OK NOT_READY 66 A,5,GOOD B,-,UNREAD\n"
+  expect why([first, cold, good(:a, 5)], 5) == "OK NOT_READY 66 A,5,TEMP_LOW B,-,UNREAD\n"
 }
 
 test "a good reading that follows a silence is GOOD, and rennet is due a hold after it" {

@@ -21,31 +21,13 @@ spec fn has_held(began: Int, now: Int, probe: Probe, history: [Reading], limits:
     and every second in began..now { vouches_for(second, probe, history, limits) }
 }
 
-// At `second` the probe had a good reading less than a gap old, and it has had no bad one since
-// that reading, or in that second.
+// At `second` the probe had a good reading less than a gap old, and all its bad ones are dated
+// before that reading.
 spec fn vouches_for(second: Int, probe: Probe, history: [Reading], limits: Limits) -> Bool {
-  has_standing_in(second - limits.gap + 1, second, probe, history, limits)
-    and not has_bad_since(second, probe, history, limits)
-}
-
-// A reading stands if it's good, and no bad one of its probe has arrived after it.
-spec fn has_standing_in(
-  first: Int,
-  last: Int,
-  probe: Probe,
-  history: [Reading],
-  limits: Limits,
-) -> Bool {
-  any at in 0..history.size {
-    history[at].probe == probe
-      and first <= history[at].time <= last
-      and is_good_from(at, probe, history, limits)
-  }
-}
-
-spec fn is_good_from(at: Int, probe: Probe, history: [Reading], limits: Limits) -> Bool {
-  every later in 0..history.size {
-    later < at or history[later].probe != probe or is_good(limits, history[later])
+  any reading in history {
+    reading.probe == probe
+      and second - limits.gap < reading.time <= second
+      and not has_bad_since(reading.time, probe, history, limits)
   }
 }
 
@@ -55,10 +37,8 @@ spec fn stands_for(track: Track, probe: Probe, history: [Reading], limits: Limit
     :unread => every reading in history { reading.probe != probe }
     :bad(latest, value) => ends_at(latest, probe, history)
       and has_bad_since(latest, probe, history, limits)
-      and not has_standing_in(0, latest, probe, history, limits)
       and not is_good(limits, Reading { probe, time: latest, value })
     :good(run) => ends_at(run.latest, probe, history)
-      and has_standing_in(run.latest, run.latest, probe, history, limits)
       and not has_bad_since(run.start, probe, history, limits)
       and has_no_long_silence(run, probe, history, limits)
       and starts_after_a_break(run, probe, history, limits)
@@ -81,16 +61,18 @@ spec fn has_reading_in(first: Int, last: Int, probe: Probe, history: [Reading]) 
   any reading in history { reading.probe == probe and first <= reading.time <= last }
 }
 
-// Each second of the run has a standing reading that's less than a gap old.
+// Each second of the run has a reading of the run that's less than a gap old.
 spec fn has_no_long_silence(run: Run, probe: Probe, history: [Reading], limits: Limits) -> Bool {
   every second in run.start..=run.latest {
-    has_standing_in(second - limits.gap + 1, second, probe, history, limits)
+    has_reading_in(max(run.start, second - limits.gap + 1), second, probe, history)
   }
 }
 
-// The run is as long as it can be: the second before it had a bad reading, or else no reading that
-// came within a gap of it stands.
+// The run is as long as it can be: a bad reading cuts it off from any that came within a gap of it.
 spec fn starts_after_a_break(run: Run, probe: Probe, history: [Reading], limits: Limits) -> Bool {
-  has_bad_since(run.start - 1, probe, history, limits)
-    or not has_standing_in(run.start - limits.gap, run.start - 1, probe, history, limits)
+  every reading in history {
+    if reading.probe == probe and run.start - limits.gap <= reading.time < run.start {
+      has_bad_since(reading.time, probe, history, limits)
+    }
+  }
 }

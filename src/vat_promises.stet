@@ -35,8 +35,8 @@ pub proof fn no_rennet_soon_after_bad_reading(vat: Vat, bad: Reading, later: [Ev
   if step(vat, :reading(bad)) returns (stopped, _) { starts_never_fall(stopped, 0, later) }
 }
 
-// Rule 17 of NOTES.md: after a bad reading or a FAULT, there's no rennet until a whole hold after a
-// good reading of that probe with a later date.
+// P10: after a bad reading or a FAULT, there's no rennet until a whole hold after a good reading
+// of that probe with a later date.
 pub proof fn hold_needs_a_later_good_reading(vat: Vat, bad: Reading, later: [Event], now: Time) {
   require not is_good(vat.limits, bad) and obeys_r2(vat, bad)
   claim if step(vat, :reading(bad)) returns (stopped, _)

@@ -51,11 +51,10 @@ spec fn can_take(vat: Vat, reading: Reading) -> Bool {
   not vat.is_renneted and obeys_r2(vat, reading)
 }
 
-// The start of the probe's run after a good reading.
+// The start of the probe's run after a good reading that's later than all its bad ones.
 spec fn start_by_r3(vat: Vat, reading: Reading) -> Int {
   match track_of(vat, reading.probe) {
-    :unread => reading.time
-    :bad(latest, _) => if reading.time == latest { latest + 1 } else { reading.time }
+    :unread | :bad(_, _) => reading.time
     :good(run) => if run.latest < reading.time - vat.limits.gap { reading.time } else { run.start }
   }
 }

@@ -121,7 +121,7 @@ fn break_for_a_day(client: net.Conn) {
   exchange(client, "BREAKS v\n".repeat(4000), "OK {count}{listed}\n".repeat(4000))
 }
 
-// Any number of readings may share a second. Here 100,000 breaks share the last one.
+// Any number of readings may share a second. Here 200,000 share the last, and one is a break.
 fn break_within_a_second(client: net.Conn) {
   exchange(client, "CLOSE v\nOPEN v 0 0 0 0 {hold} 1\n", "OK\nOK WAITING 0\n")
   pair = "READ v A {last_time} 0 0\nREAD v A {last_time} 1 0\n"
@@ -129,8 +129,7 @@ fn break_within_a_second(client: net.Conn) {
     exchange(client, pair.repeat(400), "OK WAITING 0\n".repeat(800))
   }
 
-  listed = " A,{last_time},PH_HIGH,0".repeat(8)
-  exchange(client, "BREAKS v\n", "OK 100000{listed}\n")
+  exchange(client, "BREAKS v\n", "OK 1 A,{last_time},PH_HIGH,0\n")
 }
 
 fn exchange(client: net.Conn, requests: Str, expected: Str) {
