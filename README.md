@@ -71,7 +71,7 @@ Vats and requests:
 - OPEN adds a vat with the given limits and no readings or breaks, unless its name is taken or there are already 64.
 - CLOSE deletes a vat in any phase, and frees its name and its place. Nothing else undoes a grant.
 - A refused request changes nothing (P2), and nor do STATUS, WHY and BREAKS. No request changes a vat that it doesn't name.
-- Parsing and carrying out a request never panic, except at a vat's 2^63rd break, or if the library's table of vats does, as when memory is short.
+- Parsing and carrying out a request never panic, unless the library's table of vats does, as when memory is short.
 
 The claims are in src/vat.stet, src/vat_promises.stet, src/breaks.stet, src/creamery.stet and src/request.stet.
 

@@ -17,14 +17,10 @@ pub fn Breaks.add(edit self, latest: Break) {
   claim @count == old @count + 1
   claim @newest == [latest] + (old @newest).first_items(7)
 
-  @count = @count.checked_add(1) else count_is_full()
+  @count += 1
   @newest.truncate(max_kept - 1)
   @newest.insert(0, latest)
 }
-
-// Any number of breaks may share a second, so nothing bounds their count. But at a billion a
-// second, it would take 292 years to get here.
-pub fn count_is_full() -> never { panic("a vat has had 2^63 breaks") }
 
 pub fn Breaks.text(self) -> Text {
   var text = "{@count}"

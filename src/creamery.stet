@@ -1,6 +1,5 @@
 // The vats that all connections share, and what each request does to them.
 import shared_state { SharedState, Table, Visitor }
-import ./breaks
 import ./reply { Reply }
 import ./request { Request }
 import ./vat { Event, Limits, Time, Vat }
@@ -71,7 +70,7 @@ pub fn Creamery.handle(edit self, request: Request) -> Reply {
   }
 
   // The library's table panics if memory is short, or if it's edited outside a change.
-  claim never panics except [Table.put, Table.remove, breaks.count_is_full]
+  claim never panics except [Table.put, Table.remove]
 
   match request.action {
     :open(limits) => @open(request.name, limits)

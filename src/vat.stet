@@ -50,8 +50,8 @@ pub type Vat {
   // No vat is ever renneted without a whole hold that both probes' runs cover.
   claim if @is_renneted { runs_cover_a_hold(@a, @b, @limits.hold) }
 
-  // Each break takes a reading, so it would take 2^63 readings to overflow their count.
-  claim @breaks.count <= @history.size
+  // Times are bounded, so the count of breaks can't overflow.
+  claim @breaks.count <= most_breaks(@a) + most_breaks(@b)
 
 pub fn Vat.new(limits: Limits) -> Vat {
   claim is_fresh(result, limits)
@@ -140,7 +140,7 @@ pub fn step(vat: Vat, event: Event) -> (Vat, Reply) {
 
   // A success reports the vat as it stands afterward.
   claim result.1 is :refused(_) or result.1 == result.0.status()
-  claim never panics except [breaks.count_is_full]
+  claim never panics
 
   proof if event is :rennet(time) { r6_is_a_hold(vat, time) }
   if vat.is_renneted { return (vat, :refused(:done)) }

@@ -14,41 +14,38 @@ pub proof fn no_rennet_before_due(vat: Vat, time: Time, later: [Event], now: Tim
 // P7: whatever the dates of later requests, there's no rennet until a whole hold after a FAULT.
 pub proof fn no_rennet_soon_after_fault(vat: Vat, fault: Reading, later: [Event], now: Time) {
   require fault.value is :fault
-  claim if step(vat, :reading(fault)) returns (stopped, _)
-      and grants(after_all(stopped, later), now) {
-    now > date_by_r8(vat, fault) + vat.limits.hold
-  }
+
+  spec stopped = step(vat, :reading(fault)).0
+  claim if grants(after_all(stopped, later), now) { now > date_by_r8(vat, fault) + vat.limits.hold }
 
   // The FAULT puts its probe's start after its date, and every request is dated 0 or later.
-  if step(vat, :reading(fault)) returns (stopped, _) { starts_never_fall(stopped, 0, later) }
+  starts_never_fall(stopped, 0, later)
 }
 
 // Rules 3 and 14 of NOTES.md: nothing that follows a bad reading, even in the same second, lets a
 // hold include it.
 pub proof fn no_rennet_soon_after_bad_reading(vat: Vat, bad: Reading, later: [Event], now: Time) {
   require not is_good(vat.limits, bad) and obeys_r2(vat, bad)
-  claim if step(vat, :reading(bad)) returns (stopped, _)
-      and grants(after_all(stopped, later), now) {
-    now > bad.time + vat.limits.hold
-  }
 
-  if step(vat, :reading(bad)) returns (stopped, _) { starts_never_fall(stopped, 0, later) }
+  spec stopped = step(vat, :reading(bad)).0
+  claim if grants(after_all(stopped, later), now) { now > bad.time + vat.limits.hold }
+
+  starts_never_fall(stopped, 0, later)
 }
 
 // P10: after a bad reading or a FAULT, there's no rennet until a whole hold after a good reading
 // of that probe with a later date.
 pub proof fn hold_needs_a_later_good_reading(vat: Vat, bad: Reading, later: [Event], now: Time) {
   require not is_good(vat.limits, bad) and obeys_r2(vat, bad)
-  claim if step(vat, :reading(bad)) returns (stopped, _)
-      and grants(after_all(stopped, later), now) {
+
+  spec stopped = step(vat, :reading(bad)).0
+  claim if grants(after_all(stopped, later), now) {
     has_good_in(date_by_r8(vat, bad) + 1, now - vat.limits.hold, bad.probe, later, vat.limits)
   }
 
-  if step(vat, :reading(bad)) returns (stopped, _) {
-    starts_never_fall(stopped, 0, later)
-    if not vat.is_renneted {
-      runs_start_at_later_readings(stopped, bad.probe, date_by_r8(vat, bad), later)
-    }
+  starts_never_fall(stopped, 0, later)
+  if not vat.is_renneted {
+    runs_start_at_later_readings(stopped, bad.probe, date_by_r8(vat, bad), later)
   }
 }
 
@@ -100,11 +97,9 @@ spec fn has_good_in(first: Int, last: Int, probe: Probe, events: [Event], limits
   }
 }
 
-// A step that panics leaves the vat as it was, since the server then drops the request's draft.
 spec fn after_all(vat: Vat, events: [Event]) -> Vat {
   last = events.last() else return vat
-  before = after_all(vat, events[..events.size - 1])
-  if step(before, last) returns _ { step(before, last).0 } else { before }
+  step(after_all(vat, events[..events.size - 1]), last).0
 }
 
 spec fn grants(vat: Vat, now: Time) -> Bool { step(vat, :rennet(now)).1 is not :refused(_) }

@@ -150,6 +150,15 @@ spec fn records(entry: Break, vat: Vat, reading: Reading) -> Bool {
     and entry.lost == held_by_r4(vat)
 }
 
+// The most breaks that a probe can have had, since no two of its runs start in the same second.
+spec fn most_breaks(track: Track) -> Int {
+  match track {
+    :unread => 0
+    :bad(latest, _) => latest + 1
+    :good(run) => run.start
+  }
+}
+
 // Failures 9 to 12.
 spec fn first_failure(vat: Vat, event: Event) -> Refusal? {
   if vat.is_renneted { return :done }
