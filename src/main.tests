@@ -280,6 +280,70 @@ test "a caller that's slow to read still gets every reply, in order" with scenar
   })
 }
 
+// Runs `scene` with a new connection, on which the text is sent as fast as the server takes it.
+fn while_sending(text: Str, scene: fn(net.Conn)) {
+  caller = net.connect("127.0.0.1", scenarios.port)
+  tasks.cancel_when(
+    () => scene(caller),
+    () => {
+      _ = net.write_counted(caller, text, forever)
+      _ = tasks.sleep(forever)
+    },
+  )
+}
+
+// Pauses and then reads up to `size` bytes, `count` times or until the connection ends.
+fn read_slowly(caller: net.Conn, pause: Duration, size: Int, count: Int) -> Text {
+  var bytes = List<u8>()
+  for _ in 0..count {
+    wait(pause)
+    if Net.read_some(caller, edit bytes, size) is not :ok(_) { break }
+  }
+
+  bytes.utf8_lossy()
+}
+
+const good_read = "READ v A 60 650 310\n"
+const bad_read = "READ v B 60 700 310\n"
+const ready = "OK READY 60\n"
+
+test "a bad reading behind a slow reader's backlog stops rennet" with scenarios {
+  with_server(() => {
+    make_v_ready()
+    while_sending(good_read.repeat(60_000) + bad_read, caller => {
+      _ = read_slowly(caller, 1s, 200 * ready.size, 120)
+      expect send("b", "RENNET v 60\n") == "ERR NOT_READY\n"
+    })
+  })
+}
+
+test "a CLOSE behind unread replies doesn't delete the next batch" with scenarios {
+  with_server(() => {
+    make_v_ready()
+    while_sending("STATUS v\n".repeat(50_000) + "CLOSE v\n", caller => {
+      wait(2s)
+      closed = send("b", "CLOSE v\n")
+      make_v_ready()
+      wait(68s)
+      expect send("b", "STATUS v\n") == ready
+      expect closed == "ERR NO_VAT\n"
+      expect Net.peek(caller) is :has_input
+    })
+  })
+}
+
+// Linux only shows a reader's progress in large steps, so this caller takes such steps itself.
+test "a caller that reads 50 replies a second gets all 40,001" with scenarios {
+  with_server(() => {
+    make_v_ready()
+    while_sending(good_read.repeat(40_000) + bad_read, caller => {
+      replies = read_slowly(caller, 100s, 5000 * ready.size, 9)
+      expect replies.count("\n") == 40_001
+      expect replies == ready.repeat(40_000) + "OK WAITING 0\n"
+    })
+  })
+}
+
 // With `only: []` there are no faults, and just the order of the tasks changes from run to run.
 test "of callers that race for the last of the 64 places, one gets it" with scenarios {
   with_server(() => {
