@@ -21,6 +21,8 @@
 15. An accepted READ that's sent again, with nothing in between, gets the same reply and changes nothing.
 16. A READ dated before its probe's latest reading is refused, and changes nothing.
 17. After a bad reading or a FAULT, there's no rennet until a whole hold after a good reading of that probe with a later date.
+18. A caller within 4 MiB of its replies gets every one, in order, and its lines never wait for it to read.
+19. The memory that one connection takes stays bounded.
 
 ## Other rules that a user would notice
 - A CR before the LF counts toward a line's 256 bytes.

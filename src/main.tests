@@ -344,6 +344,86 @@ test "a caller that reads 50 replies a second gets all 40,001" with scenarios {
   })
 }
 
+const mib = 1 << 20
+const long_request = "BREAKS w\n"
+
+// Gives w eight breaks, and returns the reply to `long_request`. With replies this long, a caller
+// falls megabytes behind in few lines.
+fn prepare_long_reply() -> Text {
+  pairs = List.filled_by(8, i => "READ w A 99999999{i}0 0 0\nREAD w A 99999999{i}9 1 1\n")
+  _ = send("a", "OPEN w 0 0 0 0 1 1\n" + pairs.join(""))
+  reply = send("a", long_request)
+  expect reply.size > 300
+  reply
+}
+
+// Reads exactly `size` bytes, which the server mustn't keep waiting.
+fn read_exactly(caller: net.Conn, size: Int) -> Text {
+  var bytes = List<u8>()
+  while bytes.size < size {
+    wanted = size - bytes.size
+    expect tasks.limit_waits(1s, () => Net.read(caller, edit bytes, wanted)) is :ok(_)
+  }
+
+  bytes.utf8_lossy()
+}
+
+// Returns a number from 0 to `most`, which is often one of those two.
+fn up_to(edit rng: random.Rng, most: Int) -> Int { [0, most, rng.below(most + 1)][rng.below(3)] }
+
+test "however a caller within 4 MiB reads, its lines never wait and it gets every reply" (seed: u64)
+    with scenarios {
+  with_server(() => {
+    long_reply = prepare_long_reply()
+    caller = net.connect("127.0.0.1", scenarios.port)
+    var rng = random.new(seed), reference = Model(), unread = ""
+    for turn in 0..4 {
+      // Each turn's last finished line is an OPEN, and an unfinished line of any length follows it.
+      lines = sessions.make_up(seed +% u64(turn), 20) + ["OPEN mark 0 0 0 0 1 1"]
+      replies = lines.map(line => reference.answer(line) + "\n").join("")
+      unfinished = "x".repeat(up_to(edit rng, 1000))
+      count = up_to(edit rng, (4 * mib - (4 - turn) * 2000 - unread.size) / long_reply.size)
+      caller.add(long_request.repeat(count) + lines.join("\n") + "\n" + unfinished)
+      unread.add(long_reply.repeat(count) + replies)
+      wait(1s)
+      expect send("b", "CLOSE mark\n") == reference.answer("CLOSE mark") + "\n"
+
+      is_last = turn == 3
+      if is_last and rng.below(2) == 0 { Net.shutdown(caller) }
+      wait(Duration.from_seconds(1 << rng.below(20)), jumps: 2)
+      size = if is_last { unread.size } else { up_to(edit rng, unread.size) }
+      expect read_exactly(caller, size) == unread[..size]
+      if not is_last {
+        caller.add("\n")
+        unread = unread[size..] + reference.answer(unfinished) + "\n"
+      }
+    }
+
+    Net.shutdown(caller)
+    expect caller.next() is none
+  })
+}
+
+test "however a caller that stays further behind reads, its lines wait for 60 seconds at most" (
+  seed: u64,
+) with scenarios {
+  with_server(() => {
+    make_v_ready()
+    long_reply = prepare_long_reply()
+    count = 6 * mib / long_reply.size
+    while_sending(long_request.repeat(count) + bad_read, caller => {
+      var rng = random.new(seed)
+      reads = 1 + rng.below(55)
+      replies = read_slowly(caller, 55s / reads, 1 + up_to(edit rng, mib / reads), reads)
+      expect long_reply.repeat(count).starts_with(replies)
+      expect Net.peek(caller) is :has_input
+      wait(6s)
+      expect send("b", "RENNET v 60\n") == "ERR NOT_READY\n"
+      expect Net.peek(caller) is :broken
+    })
+  })
+}
+
 // With `only: []` there are no faults, and just the order of the tasks changes from run to run.
 test "of callers that race for the last of the 64 places, one gets it" with scenarios {
   with_server(() => {
