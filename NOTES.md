@@ -2,6 +2,7 @@
 
 ## Open questions about the spec
 - **What does a good READ in a bad reading's second get, once its probe has a later reading?** The ticket "Rennet comes too early after a FAULT" gives `OK WAITING 0` to any good READ dated that second. But after a later reading that clashes with rule 16, and the vat may not be WAITING. So the rule is kept, and the READ gets ORDER. Either way it changes nothing.
+- **When has a caller "caught up" (R12)?** It's taken to be when the server has no reply left to hand to TCP. If getting back within 4 MiB were enough, a slow reader would restart the 60 seconds with each read, and a bad reading could wait without end.
 
 ## Rules that must always hold
 1. Rennet is never allowed until both probes have stayed within the limits, with no silence longer than the gap, through the same whole hold.
@@ -31,10 +32,11 @@
 - A bad READ or a FAULT with the same date as its probe's latest reading takes that reading's place in WHY.
 - A time far in the future is accepted, in a READ or a FAULT. That probe's correct readings then get ORDER, and so does RENNET, until the vat is closed and opened again.
 - A vat that's closed and opened again is a new vat, so no earlier FAULT or `due` binds it.
-- A connection that begins as HTTP, TLS or STUN does is closed without a reply, so that a web page in a browser on the same machine can't send commands. That's the only exception to rules 7 and 8.
-- While a caller's unread replies are backed up, its later lines wait, for up to 60 seconds. That takes some 30,000 short replies, and fewer long ones.
-- A caller that reads none of its replies for 60 seconds, once they have backed up, gets no more replies, and is disconnected as soon as the lines that it has sent are carried out.
+- A connection that begins as HTTP, TLS or STUN does is closed without a reply, so that a web page in a browser on the same machine can't send commands. Rules 7 and 8 don't cover it.
+- Replies that are in TCP's buffers don't count toward a caller's 4 MiB, so it can fall somewhat further behind before its lines wait.
+- A connection may take up to 13 MiB of memory, and none is set aside for it. If so many callers are far behind that the process reaches its memory limit, some are disconnected at once, and lose their replies and their remaining lines.
+- After SIGTERM or SIGINT, a caller that's behind has 3.4 seconds to read its replies.
 - When the machine has no room for another connection, a new caller takes the place of one that has yet to finish its first line, or else is disconnected. That's the only exception to rule 9, so a controller that leaks connections can keep new callers out until it exits.
 - While the server is overloaded, new callers wait their turn, and those already connected are served first.
-- The clock is read only for the log, a shutdown, a full server and a caller that stops reading. What a reply says never depends on it.
+- The clock is read only for the log, a shutdown, a full server and a caller that's behind with its replies. What a reply says never depends on it.
 - The server prints `listening on 127.0.0.1:PORT` when it's ready. It exits with 2 if PORT is missing or invalid, with 1 if it can't listen, and with 0 after SIGTERM or SIGINT.

@@ -33,12 +33,13 @@ A connection stays open however long it's silent. NOTES.md has the choices that 
 - **Readings may share a second,** so send every sample, in the order that you took them. Only a READ that's dated before its probe's latest gets ORDER.
 - **A good READ in the same second as a bad one or a FAULT changes nothing.** The server can't tell it from an old READ that's sent again. It gets `OK WAITING 0`, and WHY still shows the trouble. The probe's next run starts at its first good reading with a later date.
 - **Send FAULT when a bad or impossible reading is refused.** A READ that gets ORDER, RANGE or MALFORMED changes nothing, so the hold goes on and the vat can still get rennet. `FAULT vat probe time` stops the hold, and never gets ORDER. Give it the present time, since a time far in the future blocks the vat until CLOSE.
-- **Read replies while you send.** Once unread replies back up, your later lines wait for up to 60 seconds, and meanwhile another caller can get rennet past a bad reading among them. After that you lose the remaining replies, and the connection.
+- **You may fall 4 MiB of replies behind,** which is enough to replay a day's readings of one vat. Within that, your lines never wait for you to read. You keep your connection and get every reply, however late or slowly you read, even after closing your sending side.
+- **To send more than that, read replies while you send.** Further behind, your lines may wait, and meanwhile another caller can get rennet past a bad reading among them. They wait for 60 seconds in all at most, counted since you last caught up with every reply. After that you get no more replies, your finished lines are carried out, and you're disconnected.
 - **A reading surely counts only once you've read its reply.** If you hang up with replies unread, TCP drops what your own system hadn't sent yet. Hanging up after just nine separate writes sometimes loses the last.
 - **Ask WHY, and not STATUS, whether rennet would be granted.** STATUS is given no time, so a vat whose probes died an hour ago can still show READY. Nor is that silence a break until the probe reports again.
 
 ## What's proved
-P1 to P10 are SPEC.md's promises, and R1 to R11 are its rules. Three limits apply to everything here:
+P1 to P10 are SPEC.md's promises, and R1 to R12 are its rules. Three limits apply to everything here:
 - **Only accepted readings count.** A bad reading that's refused, or that the server hasn't got to yet, doesn't stop rennet. A FAULT counts as a bad reading.
 - **Every time is one that a caller gave.** Nothing checks it against a clock.
 - **The proofs cover what a line means, and what's decided.** Receiving lines, taking them one at a time, and writing each reply's text are only tested.
@@ -76,8 +77,9 @@ Vats and requests:
 The claims are in src/vat.stet, src/vat_promises.stet, src/breaks.stet, src/creamery.stet and src/request.stet.
 
 ## What's only tested
-- Cutting the input into lines, TOO_LONG, the text of the replies, and that each finished line gets one reply, in order, however the bytes are split, however long its caller pauses, and if it waits 55 seconds before reading its replies. A caller that keeps reading them slowly isn't tested, and can lose some (REVIEWS.md).
+- Cutting the input into lines, TOO_LONG, the text of the replies, and that each finished line gets one reply, in order, however the bytes are split and however long its caller pauses.
+- The limits on a caller that falls behind (R12), with made-up backlogs, pauses and paces of reading.
 - Replies to made-up sessions match a model that keeps every reading (P4). Some sessions are busy and have damaged lines, and others take their limits, holds, gaps and times from the whole of their ranges. At each grant, the test also checks the readings themselves for an uninterrupted hold.
 - Requests take effect one at a time. Of simultaneous RENNETs exactly one is granted (P5), both on a simulated network and with 200 real connections. Simultaneous FAULTs, simultaneous READs with one date, and either racing with RENNET, are tried on the simulated one. So is sending a READ again on a new connection.
 - The finished lines that reach the server are carried out if their caller hangs up or stops reading, and an unfinished line isn't (R7). TCP itself may lose lines on their way, as "Writing a controller" says.
-- Restarts, and that a caller that stops reading is disconnected. test/run.stet also gives the built server 64 vats, a 64 MiB line, a day's readings, a day's breaks and 200,000 readings in one second.
+- Restarts and shutdowns. test/run.stet also gives the built server 64 vats, a 64 MiB line, a day's readings, a day's breaks and 200,000 readings in one second.

@@ -196,15 +196,13 @@ test "a line may arrive in pieces, and disconnecting discards an unfinished one"
   })
 }
 
-// Makes v1 READY, and returns a connection on which `count` more good readings have been sent, then
-// a bad one, and then an unfinished CLOSE. None of their replies has been read.
-fn send_bad_reading_after(count: Int) -> net.Conn {
+// Makes v1 READY. The caller then sends `count` more good readings, a bad one and an unfinished
+// CLOSE, and reads none of their replies.
+fn send_bad_reading_after(caller: net.Conn, count: Int) {
   hold_v1_for_50_seconds()
   expect send("a", "READ v1 A 70 650 310\n") == "OK READY 60\n"
   readings = List.filled_by(count, i => "READ v1 A {71 + i} 650 310\n").join("")
-  caller = net.connect("127.0.0.1", scenarios.port)
   caller.add(readings + "READ v1 B 71 0 0\nCLOSE v1")
-  caller
 }
 
 // On a reset, the simulated network throws away what the server hasn't read, which Linux keeps. So
@@ -212,7 +210,8 @@ fn send_bad_reading_after(count: Int) -> net.Conn {
 test "R7: a caller that hangs up with replies unread has its finished lines carried out"
     with scenarios {
   with_server(() => {
-    caller = send_bad_reading_after(each(0, 100))
+    caller = net.connect("127.0.0.1", scenarios.port)
+    send_bad_reading_after(caller, each(0, 100))
     if each(false, true) { wait(1s) }
     Net.close(caller)
     wait(1s)
@@ -220,11 +219,33 @@ test "R7: a caller that hangs up with replies unread has its finished lines carr
   })
 }
 
-// The replies to 7000 readings are more than the simulated network holds.
+const mib = 1 << 20
+const long_request = "BREAKS w\n"
+
+// Gives w eight breaks, and returns the reply to `long_request`. With replies this long, a caller
+// falls megabytes behind in few lines.
+fn prepare_long_reply() -> Text {
+  pairs = List.filled_by(8, i => "READ w A 99999999{i}0 0 0\nREAD w A 99999999{i}9 1 1\n")
+  _ = send("a", "OPEN w 0 0 0 0 1 1\n" + pairs.join(""))
+  reply = send("a", long_request)
+  expect reply.size > 300
+  reply
+}
+
+// Returns a connection with all the unread replies that the server keeps. The replies to 7000
+// readings are then more than the simulated network holds, so the lines after those have to wait.
+fn connect_4_mib_behind() -> net.Conn {
+  count = 4 * mib / prepare_long_reply().size
+  caller = net.connect("127.0.0.1", scenarios.port)
+  caller.add(long_request.repeat(count))
+  caller
+}
+
 test "a caller that stops reading is disconnected, after its finished lines are carried out"
     with scenarios {
   with_server(() => {
-    caller = send_bad_reading_after(7000)
+    caller = connect_4_mib_behind()
+    send_bad_reading_after(caller, 7000)
     wait(55s)
     expect send("b", "STATUS v1\n") == "OK READY 60\n"
     wait(10s)
@@ -236,7 +257,8 @@ test "a caller that stops reading is disconnected, after its finished lines are 
 test "a caller that stops reading is disconnected, even if it's partway through a long line"
     with scenarios {
   with_server(() => {
-    caller = send_bad_reading_after(7000)
+    caller = connect_4_mib_behind()
+    send_bad_reading_after(caller, 7000)
     caller.add("x".repeat(20_000))
     wait(65s)
     expect send("b", "STATUS v1\n") == "OK WAITING 0\n"
@@ -261,7 +283,7 @@ test "wherever a stalled caller's input stops, its finished lines count and it's
   var reference = Model()
   for line in sent.cut_last('\n').0.split('\n') { _ = reference.answer(line) }
   with_server(() => {
-    caller = net.connect("127.0.0.1", scenarios.port)
+    caller = connect_4_mib_behind()
     caller.add(sent)
     wait(65s)
     expect send("b", "STATUS v1\n") == reference.answer("STATUS v1") + "\n"
@@ -271,7 +293,8 @@ test "wherever a stalled caller's input stops, its finished lines count and it's
 
 test "a caller that's slow to read still gets every reply, in order" with scenarios {
   with_server(() => {
-    caller = send_bad_reading_after(7000)
+    caller = net.connect("127.0.0.1", scenarios.port)
+    send_bad_reading_after(caller, 7000)
     wait(55s)
     Net.shutdown(caller)
     var replies = ""
@@ -344,19 +367,6 @@ test "a caller that reads 50 replies a second gets all 40,001" with scenarios {
   })
 }
 
-const mib = 1 << 20
-const long_request = "BREAKS w\n"
-
-// Gives w eight breaks, and returns the reply to `long_request`. With replies this long, a caller
-// falls megabytes behind in few lines.
-fn prepare_long_reply() -> Text {
-  pairs = List.filled_by(8, i => "READ w A 99999999{i}0 0 0\nREAD w A 99999999{i}9 1 1\n")
-  _ = send("a", "OPEN w 0 0 0 0 1 1\n" + pairs.join(""))
-  reply = send("a", long_request)
-  expect reply.size > 300
-  reply
-}
-
 // Reads exactly `size` bytes, which the server mustn't keep waiting.
 fn read_exactly(caller: net.Conn, size: Int) -> Text {
   var bytes = List<u8>()
@@ -421,6 +431,42 @@ test "however a caller that stays further behind reads, its lines wait for 60 se
       expect send("b", "RENNET v 60\n") == "ERR NOT_READY\n"
       expect Net.peek(caller) is :broken
     })
+  })
+}
+
+test "the 60 seconds add up until a caller has caught up, and then begin again" with scenarios {
+  catches_up = each(false, true)
+  with_server(() => {
+    long_reply = prepare_long_reply()
+    count = 9 * mib / 2 / long_reply.size
+    replies = long_reply.repeat(count)
+    caller = net.connect("127.0.0.1", scenarios.port)
+    caller.add(long_request.repeat(count))
+    wait(40s)
+    size = if catches_up { replies.size } else { 4 * mib }
+    expect read_exactly(caller, size) == replies[..size]
+
+    // Time within the limit doesn't count.
+    wait(5m)
+    caller.add(long_request.repeat(count))
+    wait(if catches_up { 59s } else { 19s })
+    expect Net.peek(caller) is :has_input
+    wait(2s)
+    expect Net.peek(caller) is :broken
+  })
+}
+
+test "callers that are far behind at the same time each get their own replies" with scenarios {
+  with_server(() => {
+    long_reply = prepare_long_reply()
+    _ = simulate(only: [], () => tasks.map_index(3, i => {
+      caller = net.connect("127.0.0.1", scenarios.port)
+      caller.add((long_request + "\n".repeat(i)).repeat(500))
+      _ = tasks.sleep(2m)
+      replies = (long_reply + "ERR UNKNOWN\n".repeat(i)).repeat(500)
+      expect read_exactly(caller, replies.size) == replies
+      i
+    }))
   })
 }
 
@@ -574,6 +620,27 @@ test "a shutdown doesn't wait for an idle caller" with scenarios {
     expect since.exit_codes() == [0]
     elapsed_ms = checkpoint().at - since.at
     expect elapsed_ms < 1000
+  })
+}
+
+test "a shutdown waits a few seconds for a caller that's behind, and no longer" with scenarios {
+  unfinished = each("", "STA")
+  reads = each(false, true)
+  with_server(() => {
+    caller = net.connect("127.0.0.1", scenarios.port)
+    caller.add("\n".repeat(20_000) + unfinished)
+    wait(1s)
+    since = checkpoint()
+    tasks.all(send_sigterm, () => {
+      _ = tasks.sleep(2s)
+      if reads {
+        expect read_exactly(caller, 240_000) == "ERR UNKNOWN\n".repeat(20_000)
+      }
+    })
+
+    expect since.exit_codes() == [0]
+    elapsed_ms = checkpoint().at - since.at
+    expect elapsed_ms <= 4000
   })
 }
 

@@ -1,40 +1,48 @@
 // Handles one connection: it reads each line, carries it out, and sends the reply.
-import net
+import runtime
 import shared_state
 import tasks
 import server/listener
 import ./creamery { Shared }
+import ./outbox { Outbox }
 import ./reply { Reply }
 import ./request
 
 const max_line_size = 256
-const reply_batch_size = 8 << 10  // An empty line's reply is 12 times its size, so this is needed.
+const shutdown_grace = 3400ms  // This is what the listener gives a session, of `shutdown_timeout`.
 
 pub const options: listener.Options = listener.Options {
   files_per_connection: 0,
   idle_timeout: forever,  // A reading that's sent after a timeout would be lost, good or bad.
   shutdown_timeout: 4s,
-  limits: tasks.Limits { cpu: :per_slice(10s), memory: (1 << 20) + 16 * max_line_size },
+  // A block of replies may take twice its size, and the allocator rounds that up.
+  limits: tasks.Limits { cpu: :per_slice(10s), memory: (1 << 20) + 3 * outbox.max_backlog },
 }
 
 // A caller's finished lines are carried out even if their replies can't be delivered (R7), since
-// any of them may be a bad reading. That's why replies are written straight to the socket: once
-// `connection.send` has failed, the connection refuses to read the lines that are still waiting.
+// any of them may be a bad reading.
 pub fn handle_connection(edit connection: listener.Connection) {
-  var takes_replies = true
-  while takes_replies or has_unread_input(connection) {
+  var unsent = Outbox(connection.socket)
+  while unsent.takes_replies or has_unread_input(connection) {
     connection.mark_idle()  // A shutdown doesn't wait for a connection that is between requests.
-    replies = answer_next_lines(edit connection)
-    if takes_replies {
-      (outcome, _) = net.write_counted(connection.socket, replies, options.write_timeout)
-      takes_replies = outcome is :sent
-
-      // The unread input may end in an unfinished line, which mustn't put off the disconnection.
-      if not takes_replies { connection.idle_timeout = 1s }
+    replies = unsent.send_during(() => answer_next_lines(edit connection)) catch reason {
+      send_last_replies(edit unsent)
+      fail reason
     }
+
+    unsent.send(replies)
+
+    // The unread input may end in an unfinished line, which mustn't put off the disconnection.
+    if not unsent.takes_replies { connection.idle_timeout = 1s }
   }
 
   fail listener.EndReason.aborted
+}
+
+// A shutdown cancels a session that's between requests at once, even if it has replies to send.
+fn send_last_replies(edit unsent: Outbox) {
+  since_ms = runtime.read(:since_sigterm_ms) else return unsent.finish()
+  tasks.uncanceled(shutdown_grace - Duration.from_ms(since_ms), () => unsent.finish())
 }
 
 fn has_unread_input(connection: listener.Connection) -> Bool {
@@ -47,7 +55,7 @@ fn has_buffered_line(connection: listener.Connection) -> Bool { connection.buffe
 // replies. It never waits while it holds a reply.
 fn answer_next_lines(edit connection: listener.Connection) -> Text {
   var replies = answer_next_line(edit connection).line()
-  while replies.size < reply_batch_size and has_buffered_line(connection) {
+  while replies.size < outbox.block_size and has_buffered_line(connection) {
     replies.add(answer_next_line(edit connection).line())
   }
 
