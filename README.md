@@ -82,4 +82,4 @@ The claims are in src/vat.stet, src/vat_promises.stet, src/breaks.stet, src/crea
 - Replies to made-up sessions match a model that keeps every reading (P4). Some sessions are busy and have damaged lines, and others take their limits, holds, gaps and times from the whole of their ranges. At each grant, the test also checks the readings themselves for an uninterrupted hold.
 - Requests take effect one at a time. Of simultaneous RENNETs exactly one is granted (P5), both on a simulated network and with 200 real connections. Simultaneous FAULTs, simultaneous READs with one date, and either racing with RENNET, are tried on the simulated one. So is sending a READ again on a new connection.
 - The finished lines that reach the server are carried out if their caller hangs up or stops reading, and an unfinished line isn't (R7). TCP itself may lose lines on their way, as "Writing a controller" says.
-- Restarts and shutdowns. test/run.stet also gives the built server 64 vats, a 64 MiB line, a day's readings, a day's breaks and 200,000 readings in one second.
+- Restarts and shutdowns. test/run.stet also gives the built server 64 vats, a 64 MiB line, a day's readings, a day's breaks, 200,000 readings in one second, and callers that are 4 MiB and 48 MB of replies behind.

@@ -20,6 +20,9 @@ fn main() {
   client = net.connect("127.0.0.1", port)
   for ending in Ending.all { hang_up_after_bad_reading(client, port, ending) }
   half_close_after_empty_lines(port)
+  fall_4_mib_behind(client, port)
+  fall_far_behind(port)
+  replay_a_day_unread(client, port)
   open_every_vat(client)
   send_huge_line(client)
   report_for_a_day(client)
@@ -52,9 +55,54 @@ fn half_close_after_empty_lines(port: net.Port) {
   caller = net.connect("127.0.0.1", port)
   caller.add("\n".repeat(30_000) + "STATUS")
   Net.shutdown(caller)
+  expect_until_end(caller, "ERR UNKNOWN\n".repeat(30_000))
+}
+
+// R12. The replies come to exactly 4 MiB, and the last line counts before any of them is read.
+fn fall_4_mib_behind(client: net.Conn, port: net.Port) {
+  count = 349_524
+  caller = net.connect("127.0.0.1", port)
+  exchange(client, "OPEN old 0 0 0 0 1 1\n", "OK WAITING 0\n")
+  caller.add("\n".repeat(count) + "CLOSE old\nOPEN v 0 0 0 0 1 1\n")
+  Net.shutdown(caller)
+  wait_for_reply(client, "CLOSE v\n", "OK\n")
+  expect_until_end(caller, "ERR UNKNOWN\n".repeat(count) + "OK\nOK WAITING 0\n")
+}
+
+// These replies are far more than a connection's memory limit, so the lines have to wait.
+fn fall_far_behind(port: net.Port) {
+  count = 4_000_000
+  caller = net.connect("127.0.0.1", port)
+  tasks.all(
+    () => {
+      _ = tasks.sleep(2s)
+      expect_until_end(caller, "ERR UNKNOWN\n".repeat(count))
+    },
+    () => {
+      caller.add("\n".repeat(count))
+      Net.shutdown(caller)
+    },
+  )
+}
+
+// A day's readings of one vat all count, though their caller has read nothing.
+fn replay_a_day_unread(client: net.Conn, port: net.Port) {
+  caller = net.connect("127.0.0.1", port)
+  caller.add("OPEN v 0 0 0 0 {hold} 1\n")
+  caller.add(List.filled_by(hold + 1, i => "READ v A {i} 0 0\nREAD v B {i} 0 0\n").join(""))
+  Net.shutdown(caller)
+  wait_for_reply(client, "RENNET v {hold}\n", "OK RENNETED {hold}\n")
+  exchange(client, "CLOSE v\n", "OK\n")
+  holding = List.filled_by(hold, held => "OK HOLDING {held}\n".repeat(2)).join("")
+  expect_until_end(caller, "OK WAITING 0\n".repeat(2) + holding + "OK READY {hold}\n")
+}
+
+fn expect_until_end(caller: net.Conn, expected: Str) {
   var replies = ""
   while caller.next() is some(bytes) { replies.add(bytes.utf8_lossy()) }
-  if replies != "ERR UNKNOWN\n".repeat(30_000) { panic("got {replies.size} bytes of replies") }
+  if replies != expected {
+    panic("got {replies.size} bytes of replies, for {expected.size}")
+  }
 }
 
 // The names are as long as they may be.
