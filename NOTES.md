@@ -37,6 +37,6 @@
 - A connection may take up to 13 MiB of memory, and none is set aside for it. If so many callers are far behind that the process reaches its memory limit, some are disconnected at once, and lose their replies and their remaining lines.
 - After SIGTERM or SIGINT, a caller that's behind has 3.4 seconds to read its replies.
 - When the machine has no room for another connection, a new caller takes the place of one that has yet to finish its first line, or else is disconnected. That's the only exception to rule 9, so a controller that leaks connections can keep new callers out until it exits.
-- While the server is overloaded, new callers wait their turn, and those already connected are served first.
+- While the server is overloaded, new callers share it with those already connected, and don't wait for them to finish.
 - The clock is read only for the log, a shutdown, a full server and a caller that's behind with its replies. What a reply says never depends on it.
 - The server prints `listening on 127.0.0.1:PORT` when it's ready. It exits with 2 if PORT is missing or invalid, with 1 if it can't listen, and with 0 after SIGTERM or SIGINT.

@@ -83,4 +83,4 @@ The claims are in src/vat.stet, src/vat_promises.stet, src/breaks.stet, src/crea
 - Requests take effect one at a time. Of simultaneous RENNETs exactly one is granted (P5), both on a simulated network and with 200 real connections. Simultaneous FAULTs, simultaneous READs with one date, and either racing with RENNET, are tried on the simulated one. So is sending a READ again on a new connection.
 - The finished lines that reach the server are carried out if their caller hangs up or stops reading, and an unfinished line isn't (R7). TCP itself may lose lines on their way, as "Writing a controller" says.
 - Restarts and shutdowns. test/run.stet also gives the built server 64 vats, a 64 MiB line, a day's readings, a day's breaks, 200,000 readings in one second, and callers that are 4 MiB and 48 MB of replies behind.
-- Slow and late readers against Linux's own timers, in slow/readers.stet. It takes seven minutes, so the gate doesn't run it. Run it with `stet build && PROGRAM=tmp/main PORT=7000 stet run slow/readers.stet`.
+- Slow and late readers against Linux's own timers, and a new caller among 100 backlogs, in slow/readers.stet. It takes seven minutes, so the gate doesn't run it. Run it with `stet build && PROGRAM=tmp/main PORT=7000 stet run slow/readers.stet`.

@@ -15,6 +15,7 @@ fn main() {
     else panic("the server didn't start")
   if Exec.stream(server, :output)?.next() is none { panic("the server didn't start") }
 
+  call_behind_a_crowd(port)
   _ = tasks.all(
     () => read_50_replies_a_second(port),
     () => read_late_after_half_close(port, 15_000),  // These all fit in the sockets' buffers.
@@ -22,6 +23,21 @@ fn main() {
     () => stay_further_behind(port),
   )
   if exec.stop(server, :term, 10s) is not :exited(0) { panic("the server didn't stop cleanly") }
+}
+
+// The crowd's lines take the server several seconds, and the next caller's may be a FAULT.
+fn call_behind_a_crowd(port: net.Port) {
+  _crowd = tasks.map_index(100, _ => {
+    caller = net.connect("127.0.0.1", port)
+    caller.add("\n".repeat(340_000))
+    caller
+  })
+
+  began = Clock.monotonic()
+  reply = ask(port, "\n")
+  if reply != "ERR UNKNOWN\n" or Clock.monotonic() - began > 1s {
+    panic("a new caller had to wait for the crowd")
+  }
 }
 
 fn read_50_replies_a_second(port: net.Port) {

@@ -15,6 +15,7 @@ pub const options: listener.Options = listener.Options {
   files_per_connection: 0,
   idle_timeout: forever,  // A reading that's sent after a timeout would be lost, good or bad.
   shutdown_timeout: 4s,
+  queues_new_callers: false,  // A new caller's FAULT mustn't wait for other callers' backlogs.
   // A block of replies may take twice its size, and the allocator rounds that up.
   limits: tasks.Limits { cpu: :per_slice(10s), memory: (1 << 20) + 3 * outbox.max_backlog },
 }
