@@ -426,8 +426,9 @@ test "however a caller that stays further behind reads, its lines wait for 60 se
       reads = 1 + rng.below(55)
       replies = read_slowly(caller, 55s / reads, 1 + up_to(edit rng, mib / reads), reads)
       expect long_reply.repeat(count).starts_with(replies)
+      wait(1s)  // The last read may have taken all that had arrived.
       expect Net.peek(caller) is :has_input
-      wait(6s)
+      wait(5s)
       expect send("b", "RENNET v 60\n") == "ERR NOT_READY\n"
       expect Net.peek(caller) is :broken
     })
