@@ -22,8 +22,8 @@ pub proof fn no_rennet_soon_after_fault(vat: Vat, fault: Reading, later: [Event]
   starts_never_fall(stopped, 0, later)
 }
 
-// Rules 3 and 14 of NOTES.md: nothing that follows a bad reading, even in the same second, lets a
-// hold include it.
+// Rule 3 of NOTES.md: nothing that follows a bad reading, even in the same second, lets a hold
+// include it.
 pub proof fn no_rennet_soon_after_bad_reading(vat: Vat, bad: Reading, later: [Event], now: Time) {
   require not is_good(vat.limits, bad) and obeys_r2(vat, bad)
 
