@@ -20,7 +20,7 @@ fn send(connection: Str, text: Str) -> Text {
 // Returns a valid OPEN that's `size` bytes long, with no line ending.
 fn long_open(name: Str, size: Int) -> Text { "OPEN {name} 0 0 0 0 1 ".pad_end(size - 1, '0') + "1" }
 
-test "the owner's example session, and then the tickets' cases" with scenarios {
+test "a batch with a bad reading gets rennet once, after a whole new hold" with scenarios {
   with_server(() => {
     expect send("a", "OPEN v1 640 660 300 330 60 60\n") == "OK WAITING 0\n"
     expect send("a", "READ v1 A 0 650 310\n") == "OK WAITING 0\n"
@@ -35,7 +35,17 @@ test "the owner's example session, and then the tickets' cases" with scenarios {
     expect send("b", "RENNET v1 130\n") == "OK RENNETED 60\n"
     expect send("a", "RENNET v1 130\n") == "ERR DONE\n"
 
+    // The grant and the break can be seen until CLOSE.
     expect send("a", "BREAKS v1\n") == "OK 1 B,5,PH_HIGH,0\n"
+    expect send("a", "STATUS v1\n") == "OK RENNETED 60\n"
+    expect send("b", "CLOSE v1\n") == "OK\n"
+    expect send("a", "BREAKS v1\n") == "ERR NO_VAT\n"
+  })
+}
+
+test "WHY and BREAKS show each FAULT, silence and bad reading, and nothing that was refused"
+    with scenarios {
+  with_server(() => {
     expect send("a", "OPEN v2 640 660 300 330 60 60\n") == "OK WAITING 0\n"
     expect send("a", "READ v2 A 100 650 310\n") == "OK WAITING 0\n"
     expect send("a", "FAULT v2 A 90\n") == "OK WAITING 0\n"
@@ -44,6 +54,7 @@ test "the owner's example session, and then the tickets' cases" with scenarios {
     expect send("a", "READ v2 A 162 639 331\n") == "OK WAITING 0\n"
     expect send("a", "BREAKS v2\n") == "OK 2 A,162,SILENT+PH_LOW+TEMP_HIGH,0 A,100,FAULT,0\n"
 
+    // A bad reading counts in the same second as its probe's latest, but not before it.
     expect send("a", "READ v2 A 162 661 310\n") == "OK WAITING 0\n"
     expect send("a", "WHY v2 162\n") == "OK NOT_READY 223 A,162,PH_HIGH B,-,UNREAD\n"
     expect send("a", "READ v2 A 163 650 310\n") == "OK WAITING 0\n"
@@ -54,6 +65,7 @@ test "the owner's example session, and then the tickets' cases" with scenarios {
     expect send("a", "BREAKS v2\n")
       == "OK 3 B,163,TEMP_LOW,0 A,162,SILENT+PH_LOW+TEMP_HIGH,0 A,100,FAULT,0\n"
 
+    // A good reading in that second doesn't hide the trouble.
     expect send("b", "READ v2 B 163 650 310\n") == "OK WAITING 0\n"
     expect send("a", "WHY v2 163\n") == "OK NOT_READY 224 A,163,GOOD B,163,TEMP_LOW\n"
     expect send("a", "FAULT v2 B 160\n") == "OK WAITING 0\n"
@@ -63,6 +75,13 @@ test "the owner's example session, and then the tickets' cases" with scenarios {
     expect send("a", "READ v2 B 223 650 310\n") == "OK HOLDING 0\n"
     expect send("a", "BREAKS v2\n")
       == "OK 3 B,163,TEMP_LOW,0 A,162,SILENT+PH_LOW+TEMP_HIGH,0 A,100,FAULT,0\n"
+
+    // After these refusals, the gap is still 60 and the latest readings are still at 223.
+    expect send("a", "READ v2 B 163 650 310\n") == "ERR ORDER\n"
+    expect send("a", "OPEN v2 0 1400 0 1000 60 120\n") == "ERR EXISTS\n"
+    expect send("a", "READ v2 A 224 1401 310\n") == "ERR RANGE\n"
+    expect send("a", "READ v2 A 224 1401 -5\n") == "ERR MALFORMED\n"
+    expect send("a", "WHY v2 284\n") == "OK NOT_READY 344 A,223,SILENT B,223,SILENT\n"
   })
 }
 
