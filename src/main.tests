@@ -85,19 +85,25 @@ test "WHY and BREAKS show each FAULT, silence and bad reading, and nothing that 
   })
 }
 
-// Sets up SPEC.md's example as far as its first RENNET.
-fn hold_v1_for_50_seconds() {
-  expect send("a", open_v1) == "OK WAITING 0\n"
+// Sets up SPEC.md's example as far as its first RENNET. A is good from 0 to 60, and B from 10
+// to 70.
+fn hold_v1_for_50_seconds(gap: Int = 60) {
+  expect send("a", "OPEN v1 640 660 300 330 60 {gap}\n") == "OK WAITING 0\n"
   expect send("a", "READ v1 A 0 650 310\nREAD v1 A 60 650 310\n") == "OK WAITING 0\n".repeat(2)
   expect send("a", "READ v1 B 10 650 310\nREAD v1 B 70 650 310\nRENNET v1 70\n")
     == "OK HOLDING 0\nOK HOLDING 50\nERR NOT_READY\n"
 }
 
+// Completes that hold, which leaves both probes' latest readings at 70.
+fn make_v1_ready(gap: Int = 60) {
+  hold_v1_for_50_seconds(gap)
+  expect send("a", "READ v1 A 70 650 310\n") == "OK READY 60\n"
+}
+
 test "the spec's example, and then a new batch in the same vat" with scenarios {
   with_server(() => {
-    hold_v1_for_50_seconds()
-    expect send("a", "READ v1 A 70 650 310\nRENNET v1 131\nRENNET v1 130\n")
-      == "OK READY 60\nERR STALE\nOK RENNETED 60\n"
+    make_v1_ready()
+    expect send("a", "RENNET v1 131\nRENNET v1 130\n") == "ERR STALE\nOK RENNETED 60\n"
     expect send("a", "READ v1 A 131 0 0\nSTATUS v1\n") == "ERR DONE\nOK RENNETED 60\n"
     expect send("a", "CLOSE v1\nRENNET v1 130\n") == "OK\nERR NO_VAT\n"
     hold_v1_for_50_seconds()
@@ -107,8 +113,7 @@ test "the spec's example, and then a new batch in the same vat" with scenarios {
 test "WHY, just before the grant in the spec's example" with scenarios {
   with_server(() => {
     expect send("b", "WHY v1 130\n") == "ERR NO_VAT\n"
-    hold_v1_for_50_seconds()
-    expect send("a", "READ v1 A 70 650 310\n") == "OK READY 60\n"
+    make_v1_ready()
     expect send("b", "WHY v1 130\n") == "OK GO 70 A,70,GOOD B,70,GOOD\n"
     expect send("b", "WHY v1 131\n") == "OK STALE 191 A,70,SILENT B,70,SILENT\n"
     expect send("a", "RENNET v1 130\nWHY v1 130\n") == "OK RENNETED 60\nERR DONE\n"
@@ -124,32 +129,24 @@ test "the spec's example with a late reading" with scenarios {
 
 test "the spec's example with a bad reading in the same second" with scenarios {
   with_server(() => {
-    hold_v1_for_50_seconds()
-    expect send("a", "READ v1 A 70 650 310\nREAD v1 A 70 661 310\n")
-      == "OK READY 60\nOK WAITING 0\n"
+    make_v1_ready()
+    expect send("a", "READ v1 A 70 661 310\n") == "OK WAITING 0\n"
     expect send("b", "RENNET v1 70\nBREAKS v1\n") == "ERR NOT_READY\nOK 1 A,70,PH_HIGH,60\n"
     expect send("a", "READ v1 A 70 650 310\nWHY v1 70\n")
       == "OK WAITING 0\nOK NOT_READY 131 A,70,PH_HIGH B,70,GOOD\n"
   })
 }
 
-// Opens v, with a gap of two holds, and makes it READY.
-fn make_v_ready() {
-  expect send("a", "OPEN v 640 660 300 330 60 120\nREAD v A 0 650 310\nREAD v B 0 650 310\n")
-    == "OK WAITING 0\nOK WAITING 0\nOK HOLDING 0\n"
-  expect send("a", "READ v A 60 650 310\nREAD v B 60 650 310\n") == "OK HOLDING 0\nOK READY 60\n"
-}
-
 test "an old READ that's sent again doesn't shorten the hold after a FAULT or a bad reading"
     with scenarios {
-  (line, trouble) = each(("FAULT v A 60\n", "FAULT"), ("READ v A 60 700 310\n", "PH_HIGH"))
+  (line, trouble) = each(("FAULT v1 A 70\n", "FAULT"), ("READ v1 A 70 700 310\n", "PH_HIGH"))
   with_server(() => {
-    make_v_ready()
+    make_v1_ready(gap: 120)  // So a run that began at 70 would last until 131.
     expect send("a", line) == "OK WAITING 0\n"
-    resent = send("a", "READ v A 60 650 310\nWHY v 60\n")
-    later = send("a", "READ v A 121 650 310\nREAD v B 121 650 310\n")
-    expect send("a", "RENNET v 121\n") == "ERR NOT_READY\n"
-    expect resent == "OK WAITING 0\nOK NOT_READY 121 A,60,{trouble} B,60,GOOD\n"
+    resent = send("a", "READ v1 A 70 650 310\nWHY v1 70\n")
+    later = send("a", "READ v1 A 131 650 310\nREAD v1 B 131 650 310\n")
+    expect send("a", "RENNET v1 131\n") == "ERR NOT_READY\n"
+    expect resent == "OK WAITING 0\nOK NOT_READY 131 A,70,{trouble} B,70,GOOD\n"
     expect later == "OK HOLDING 0\n".repeat(2)
   })
 }
@@ -159,9 +156,8 @@ test "a controller whose bad reading is refused stops the hold with FAULT" with 
     each(("69 700 310", "ORDER"), ("71 1401 310", "RANGE"), ("71 650 -5", "MALFORMED"))
   with_server(() => {
     expect send("b", "FAULT v1 A 70\n") == "ERR NO_VAT\n"
-    hold_v1_for_50_seconds()
-    expect send("a", "READ v1 A 70 650 310\nREAD v1 A {reading}\nSTATUS v1\n")
-      == "OK READY 60\nERR {word}\nOK READY 60\n"
+    make_v1_ready()
+    expect send("a", "READ v1 A {reading}\nSTATUS v1\n") == "ERR {word}\nOK READY 60\n"
     expect send("a", "FAULT v1 A 70\n") == "OK WAITING 0\n"
     expect send("b", "RENNET v1 71\n") == "ERR NOT_READY\n"
   })
@@ -218,8 +214,7 @@ test "a line may arrive in pieces, and disconnecting discards an unfinished one"
 // Makes v1 READY. The caller then sends `count` more good readings, a bad one and an unfinished
 // CLOSE, and reads none of their replies.
 fn send_bad_reading_after(caller: net.Conn, count: Int) {
-  hold_v1_for_50_seconds()
-  expect send("a", "READ v1 A 70 650 310\n") == "OK READY 60\n"
+  make_v1_ready()
   readings = List.filled_by(count, i => "READ v1 A {71 + i} 650 310\n").join("")
   caller.add(readings + "READ v1 B 71 0 0\nCLOSE v1")
 }
@@ -345,29 +340,29 @@ fn read_slowly(caller: net.Conn, pause: Duration, size: Int, count: Int) -> Text
   bytes.utf8_lossy()
 }
 
-const good_read = "READ v A 60 650 310\n"
-const bad_read = "READ v B 60 700 310\n"
+const good_read = "READ v1 A 70 650 310\n"
+const bad_read = "READ v1 B 70 700 310\n"
 const ready = "OK READY 60\n"
 
 test "a bad reading behind a slow reader's backlog stops rennet" with scenarios {
   with_server(() => {
-    make_v_ready()
+    make_v1_ready()
     while_sending(good_read.repeat(60_000) + bad_read, caller => {
       _ = read_slowly(caller, 1s, 200 * ready.size, 120)
-      expect send("b", "RENNET v 60\n") == "ERR NOT_READY\n"
+      expect send("b", "RENNET v1 70\n") == "ERR NOT_READY\n"
     })
   })
 }
 
 test "a CLOSE behind unread replies doesn't delete the next batch" with scenarios {
   with_server(() => {
-    make_v_ready()
-    while_sending("STATUS v\n".repeat(50_000) + "CLOSE v\n", caller => {
+    make_v1_ready()
+    while_sending("STATUS v1\n".repeat(50_000) + "CLOSE v1\n", caller => {
       wait(2s)
-      closed = send("b", "CLOSE v\n")
-      make_v_ready()
+      closed = send("b", "CLOSE v1\n")
+      make_v1_ready()
       wait(68s)
-      expect send("b", "STATUS v\n") == ready
+      expect send("b", "STATUS v1\n") == ready
       expect closed == "ERR NO_VAT\n"
       expect Net.peek(caller) is :has_input
     })
@@ -377,7 +372,7 @@ test "a CLOSE behind unread replies doesn't delete the next batch" with scenario
 // Linux only shows a reader's progress in large steps, so this caller takes such steps itself.
 test "a caller that reads 50 replies a second gets all 40,001" with scenarios {
   with_server(() => {
-    make_v_ready()
+    make_v1_ready()
     while_sending(good_read.repeat(40_000) + bad_read, caller => {
       replies = read_slowly(caller, 100s, 5000 * ready.size, 9)
       expect replies.count("\n") == 40_001
@@ -437,7 +432,7 @@ test "however a caller that stays further behind reads, its lines wait for 60 se
   seed: u64,
 ) with scenarios {
   with_server(() => {
-    make_v_ready()
+    make_v1_ready()
     long_reply = prepare_long_reply()
     count = 6 * mib / long_reply.size
     while_sending(long_request.repeat(count) + bad_read, caller => {
@@ -448,7 +443,7 @@ test "however a caller that stays further behind reads, its lines wait for 60 se
       wait(1s)  // The last read may have taken all that had arrived.
       expect Net.peek(caller) is :has_input
       wait(5s)
-      expect send("b", "RENNET v 60\n") == "ERR NOT_READY\n"
+      expect send("b", "RENNET v1 70\n") == "ERR NOT_READY\n"
       expect Net.peek(caller) is :broken
     })
   })
@@ -506,8 +501,7 @@ test "of callers that race for the last of the 64 places, one gets it" with scen
 
 test "P5: of simultaneous RENNETs, exactly one is granted" with scenarios {
   with_server(() => {
-    hold_v1_for_50_seconds()
-    expect send("a", "READ v1 A 70 650 310\n") == "OK READY 60\n"
+    make_v1_ready()
     replies = simulate(only: [], () => {
       tasks.map_index(4, i => send("caller-{i}", "RENNET v1 {70 + i}\n"))
     })
@@ -519,8 +513,7 @@ test "P5: of simultaneous RENNETs, exactly one is granted" with scenarios {
 test "a bad reading or a FAULT that races with RENNET comes wholly before it or after it"
     with scenarios {
   with_server(() => {
-    hold_v1_for_50_seconds()
-    expect send("a", "READ v1 A 70 650 310\n") == "OK READY 60\n"
+    make_v1_ready()
     lines = [each("READ v1 A 71 0 0\n", "READ v1 A 70 0 0\n", "FAULT v1 A 0\n"), "RENNET v1 71\n"]
     replies = simulate(only: [], () => tasks.map_index(2, i => send("caller-{i}", lines[i])))
     outcome = replies.join("") + send("a", "STATUS v1\n")
@@ -564,8 +557,7 @@ test "P9: a READ whose reply was lost can be sent again on a new connection" wit
 test "of simultaneous readings in one second, the first bad one is the only one to lose the hold"
     with scenarios {
   with_server(() => {
-    hold_v1_for_50_seconds()
-    expect send("a", "READ v1 A 70 650 310\n") == "OK READY 60\n"
+    make_v1_ready()
     replies = simulate(only: [], () => {
       tasks.map_index(3, i => send("caller-{i}", "READ v1 A 70 {[661, 661, 650][i]} 310\n"))
     })
