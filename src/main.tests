@@ -300,7 +300,7 @@ test "wherever a stalled caller's input stops, its finished lines count and it's
     caller = connect_4_mib_behind()
     caller.add(sent)
     wait(65s)
-    expect send("b", "STATUS v1\n") == reference.answer("STATUS v1") + "\n"
+    expect send("b", "STATUS v1\n") == reference.replies(["STATUS v1"])
     expect Net.peek(caller) is :broken
   })
 }
@@ -404,13 +404,13 @@ test "however a caller within 4 MiB reads, its lines never wait and it gets ever
     for turn in 0..4 {
       // Each turn's last finished line is an OPEN, and an unfinished line of any length follows it.
       lines = sessions.make_up(seed +% u64(turn), 20) + ["OPEN mark 0 0 0 0 1 1"]
-      replies = lines.map(line => reference.answer(line) + "\n").join("")
+      replies = reference.replies(lines)
       unfinished = "x".repeat(up_to(edit rng, 1000))
       count = up_to(edit rng, (4 * mib - (4 - turn) * 2000 - unread.size) / long_reply.size)
       caller.add(long_request.repeat(count) + lines.join("\n") + "\n" + unfinished)
       unread.add(long_reply.repeat(count) + replies)
       wait(1s)
-      expect send("b", "CLOSE mark\n") == reference.answer("CLOSE mark") + "\n"
+      expect send("b", "CLOSE mark\n") == reference.replies(["CLOSE mark"])
 
       is_last = turn == 3
       if is_last and rng.below(2) == 0 { Net.shutdown(caller) }
@@ -419,7 +419,7 @@ test "however a caller within 4 MiB reads, its lines never wait and it gets ever
       expect read_exactly(caller, size) == unread[..size]
       if not is_last {
         caller.add("\n")
-        unread = unread[size..] + reference.answer(unfinished) + "\n"
+        unread = unread[size..] + reference.replies([unfinished])
       }
     }
 
@@ -656,32 +656,31 @@ test "a shutdown waits a few seconds for a caller that's behind, and no longer" 
   })
 }
 
-// Sends the lines in batches, from three callers in turn, and expects the model's replies.
-fn compare_with_model(lines: [Text]) {
+// Sends the lines in batches, from three callers in turn, and expects the model's replies. Returns
+// those without their LF, so that a test can see what its lines reached.
+fn compare_with_model(lines: [Text]) -> List<Text> {
+  var reference = Model()
+  expected = lines.chunks(50).map(batch => reference.replies(batch))
   with_server(() => {
-    var reference = Model(), turn = 0
-    for batch in lines.chunks(50) {
-      var expected = ""
-      for line in batch { expected.add(reference.answer(line) + "\n") }
-      expect send("caller-{turn % 3}", batch.join("\n") + "\n") == expected
-      turn += 1
+    for turn, batch in lines.chunks(50).list() {
+      expect send("caller-{turn % 3}", batch.join("\n") + "\n") == expected[turn]
     }
   })
+
+  expected.join("").lines().map(reply => copy reply)
 }
 
 test "P4: replies match a model that keeps every reading" (seed: u64, is_crowded: Bool)
     with scenarios {
   lines = sessions.make_up(seed, 500)
-  compare_with_model(if is_crowded { sessions.crowd() + lines } else { lines })
+  _ = compare_with_model(if is_crowded { sessions.crowd() + lines } else { lines })
 }
 
 test "P4: a long session that gets every kind of reply matches the model" with scenarios {
   lines = sessions.make_up(1, 3000) + sessions.crowd() + sessions.make_up(2, 1000)
-  compare_with_model(lines)
-
-  var reference = Model(), kinds = Set<Text>()
-  for line in lines {
-    word = copy reference.answer(line).split(' ').get(1) else "OK"
+  var kinds = Set<Text>()
+  for reply in compare_with_model(lines) {
+    word = copy reply.split(' ').get(1) else "OK"
     if word.to_int() is some(count) {
       kinds.add(if count > 8 { "over-8-breaks" } else { "up-to-8-breaks" })
     } else {
@@ -695,15 +694,11 @@ test "P4: a long session that gets every kind of reply matches the model" with s
 }
 
 test "P4: batches with any limits, hold, gap and times match the model" (seed: u64) with scenarios {
-  compare_with_model(batches.make_up(seed, 10, has_faults: each(false, true)))
+  _ = compare_with_model(batches.make_up(seed, 10, has_faults: each(false, true)))
 }
 
 test "P4: batches that reach the edges of the longest hold match the model" with scenarios {
-  lines = batches.make_up(1, 200)
-  compare_with_model(lines)
-
-  var reference = Model(), replies = Set<Text>()
-  for line in lines { replies.add(reference.answer(line)) }
+  replies = compare_with_model(batches.make_up(1, 200))
   edges = ["OK HOLDING 86399", "OK READY 86400", "OK RENNETED 86400", "ERR STALE", "ERR ORDER"]
   expect edges.all(edge => replies.has(edge))
 }
@@ -718,13 +713,9 @@ test "however the bytes are split, each piece gets the replies to the lines that
     while at < text.size {
       piece = text.bytes[at..].first_items(1 + rng.below(if rng.below(4) == 0 { 300 } else { 20 }))
       at += piece.size
-      var expected = ""
-      for _ in 0..piece.count(byte => byte == '\n') {
-        expected.add(reference.answer(lines[finished]) + "\n")
-        finished += 1
-      }
-
-      expect write_bytes("a", piece, 100ms).bytes() == expected
+      ended = lines[finished..][..piece.count(byte => byte == '\n')]
+      finished += ended.size
+      expect write_bytes("a", piece, 100ms).bytes() == reference.replies(ended)
     }
   })
 }
@@ -741,7 +732,7 @@ test "however long a caller pauses, and wherever, it gets the model's replies" (
       expect write_bytes("a", line.bytes[..cut], 100ms).bytes() == ""
       if rng.below(4) == 0 { wait(Duration.from_seconds(1 << rng.below(22)), jumps: 2) }
       expect write_bytes("a", concat([line.bytes[cut..], "\n"]), 100ms).bytes()
-        == reference.answer(line) + "\n"
+        == reference.replies([line])
     }
   })
 }

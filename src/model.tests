@@ -17,6 +17,11 @@ pub type Model { vats: Map<Text, ModelVat> = Map() }
 
 pub fn Model.new() -> Model { Model {} }
 
+// Takes lines without their LF, and returns their replies as the server would send them.
+pub fn Model.replies(edit self, lines: [Text]) -> Text {
+  lines.map(line => @answer(line) + "\n").join("")
+}
+
 // Takes a line without its LF, and returns the reply without its LF.
 pub fn Model.answer(edit self, line: Str) -> Text {
   if line.size > 256 { return "ERR TOO_LONG" }
