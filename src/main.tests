@@ -6,16 +6,10 @@ import tasks
 import server/scenarios { checkpoint, close, kill, send_sigterm, start, wait, write_bytes }
 import ./batches
 import ./model { Model }
-import ./sessions
-
-const open_v1 = "OPEN v1 640 660 300 330 60 60\n"
-
-fn with_server(scenario: fn()) { scenarios.run(main, scenario) }
-
-// Sends text on the named connection, which stays open, and returns what arrives within a second.
-fn send(connection: Str, text: Str) -> Text {
-  write_bytes(connection, text, 1s).bytes().utf8_lossy()
+import ./scene {
+  connect, hold_v1_for_50_seconds, make_v1_ready, open_v1, read_exactly, send, with_server,
 }
+import ./sessions
 
 // Returns a valid OPEN that's `size` bytes long, with no line ending.
 fn long_open(name: Str, size: Int) -> Text { "OPEN {name} 0 0 0 0 1 ".pad_end(size - 1, '0') + "1" }
@@ -83,21 +77,6 @@ test "WHY and BREAKS show each FAULT, silence and bad reading, and nothing that 
     expect send("a", "READ v2 A 224 1401 -5\n") == "ERR MALFORMED\n"
     expect send("a", "WHY v2 284\n") == "OK NOT_READY 344 A,223,SILENT B,223,SILENT\n"
   })
-}
-
-// Sets up SPEC.md's example as far as its first RENNET. A is good from 0 to 60, and B from 10
-// to 70.
-fn hold_v1_for_50_seconds(gap: Int = 60) {
-  expect send("a", "OPEN v1 640 660 300 330 60 {gap}\n") == "OK WAITING 0\n"
-  expect send("a", "READ v1 A 0 650 310\nREAD v1 A 60 650 310\n") == "OK WAITING 0\n".repeat(2)
-  expect send("a", "READ v1 B 10 650 310\nREAD v1 B 70 650 310\nRENNET v1 70\n")
-    == "OK HOLDING 0\nOK HOLDING 50\nERR NOT_READY\n"
-}
-
-// Completes that hold, which leaves both probes' latest readings at 70.
-fn make_v1_ready(gap: Int = 60) {
-  hold_v1_for_50_seconds(gap)
-  expect send("a", "READ v1 A 70 650 310\n") == "OK READY 60\n"
 }
 
 test "the spec's example, and then a new batch in the same vat" with scenarios {
@@ -224,7 +203,7 @@ fn send_bad_reading_after(caller: net.Conn, count: Int) {
 test "R7: a caller that hangs up with replies unread has its finished lines carried out"
     with scenarios {
   with_server(() => {
-    caller = net.connect("127.0.0.1", scenarios.port)
+    caller = connect()
     send_bad_reading_after(caller, each(0, 100))
     if each(false, true) { wait(1s) }
     Net.close(caller)
@@ -250,7 +229,7 @@ fn prepare_long_reply() -> Text {
 // readings are then more than the simulated network holds, so the lines after those have to wait.
 fn connect_4_mib_behind() -> net.Conn {
   count = 4 * mib / prepare_long_reply().size
-  caller = net.connect("127.0.0.1", scenarios.port)
+  caller = connect()
   caller.add(long_request.repeat(count))
   caller
 }
@@ -307,7 +286,7 @@ test "wherever a stalled caller's input stops, its finished lines count and it's
 
 test "a caller that's slow to read still gets every reply, in order" with scenarios {
   with_server(() => {
-    caller = net.connect("127.0.0.1", scenarios.port)
+    caller = connect()
     send_bad_reading_after(caller, 7000)
     wait(55s)
     Net.shutdown(caller)
@@ -319,7 +298,7 @@ test "a caller that's slow to read still gets every reply, in order" with scenar
 
 // Runs `scene` with a new connection, on which the text is sent as fast as the server takes it.
 fn while_sending(text: Str, scene: fn(net.Conn)) {
-  caller = net.connect("127.0.0.1", scenarios.port)
+  caller = connect()
   tasks.cancel_when(
     () => scene(caller),
     () => {
@@ -381,17 +360,6 @@ test "a caller that reads 50 replies a second gets all 40,001" with scenarios {
   })
 }
 
-// Reads exactly `size` bytes, which the server mustn't keep waiting.
-fn read_exactly(caller: net.Conn, size: Int) -> Text {
-  var bytes = List<u8>()
-  while bytes.size < size {
-    wanted = size - bytes.size
-    expect tasks.limit_waits(1s, () => Net.read(caller, edit bytes, wanted)) is :ok(_)
-  }
-
-  bytes.utf8_lossy()
-}
-
 // Returns a number from 0 to `most`, which is often one of those two.
 fn up_to(edit rng: random.Rng, most: Int) -> Int { [0, most, rng.below(most + 1)][rng.below(3)] }
 
@@ -399,7 +367,7 @@ test "however a caller within 4 MiB reads, its lines never wait and it gets ever
     with scenarios {
   with_server(() => {
     long_reply = prepare_long_reply()
-    caller = net.connect("127.0.0.1", scenarios.port)
+    caller = connect()
     var rng = random.new(seed), reference = Model(), unread = ""
     for turn in 0..4 {
       // Each turn's last finished line is an OPEN, and an unfinished line of any length follows it.
@@ -455,7 +423,7 @@ test "the 60 seconds add up until a caller has caught up, and then begin again" 
     long_reply = prepare_long_reply()
     count = 9 * mib / 2 / long_reply.size
     replies = long_reply.repeat(count)
-    caller = net.connect("127.0.0.1", scenarios.port)
+    caller = connect()
     caller.add(long_request.repeat(count))
     wait(40s)
     size = if catches_up { replies.size } else { 4 * mib }
@@ -475,7 +443,7 @@ test "callers that are far behind at the same time each get their own replies" w
   with_server(() => {
     long_reply = prepare_long_reply()
     _ = simulate(only: [], () => tasks.map_index(3, i => {
-      caller = net.connect("127.0.0.1", scenarios.port)
+      caller = connect()
       caller.add((long_request + "\n".repeat(i)).repeat(500))
       _ = tasks.sleep(2m)
       replies = (long_reply + "ERR UNKNOWN\n".repeat(i)).repeat(500)
@@ -545,7 +513,7 @@ test "P9: a READ whose reply was lost can be sent again on a new connection" wit
   )
   with_server(() => {
     hold_v1_for_50_seconds()
-    caller = net.connect("127.0.0.1", scenarios.port)
+    caller = connect()
     caller.add(line)
     Net.close(caller)
     wait(1s)
@@ -639,7 +607,7 @@ test "a shutdown waits a few seconds for a caller that's behind, and no longer" 
   unfinished = each("", "STA")
   reads = each(false, true)
   with_server(() => {
-    caller = net.connect("127.0.0.1", scenarios.port)
+    caller = connect()
     caller.add("\n".repeat(20_000) + unfinished)
     wait(1s)
     since = checkpoint()
