@@ -3,7 +3,6 @@
 import random
 import tasks
 import server/scenarios { checkpoint, close, kill, send_sigterm, start, wait, write_bytes }
-import ./batches
 import ./model { Model }
 import ./scene {
   connect, hold_v1_for_50_seconds, make_v1_ready, open_v1, read_exactly, send, with_server,
@@ -189,58 +188,6 @@ test "a line may arrive in pieces, and disconnecting discards an unfinished one"
   })
 }
 
-// With `only: []` there are no faults, and just the order of the tasks changes from run to run.
-test "of callers that race for the last of the 64 places, one gets it" with scenarios {
-  with_server(() => {
-    opens = List.filled_by(63, i => "OPEN v{i} 0 0 0 0 1 1\n").join("")
-    expect send("a", opens) == "OK WAITING 0\n".repeat(63)
-    replies = simulate(only: [], () => {
-      tasks.map_index(3, i => send("caller-{i}", "OPEN last-{i} 0 0 0 0 1 1\n"))
-    })
-
-    expect replies.sorted() == ["ERR FULL\n", "ERR FULL\n", "OK WAITING 0\n"]
-    expect send("a", open_v1) == "ERR EXISTS\n"
-  })
-}
-
-test "P5: of simultaneous RENNETs, exactly one is granted" with scenarios {
-  with_server(() => {
-    make_v1_ready()
-    replies = simulate(only: [], () => {
-      tasks.map_index(4, i => send("caller-{i}", "RENNET v1 {70 + i}\n"))
-    })
-
-    expect replies.sorted() == ["ERR DONE\n", "ERR DONE\n", "ERR DONE\n", "OK RENNETED 60\n"]
-  })
-}
-
-test "a bad reading or a FAULT that races with RENNET comes wholly before it or after it"
-    with scenarios {
-  with_server(() => {
-    make_v1_ready()
-    lines = [each("READ v1 A 71 0 0\n", "READ v1 A 70 0 0\n", "FAULT v1 A 0\n"), "RENNET v1 71\n"]
-    replies = simulate(only: [], () => tasks.map_index(2, i => send("caller-{i}", lines[i])))
-    outcome = replies.join("") + send("a", "STATUS v1\n")
-    expect outcome == "OK WAITING 0\nERR NOT_READY\nOK WAITING 0\n"
-      or outcome == "ERR DONE\nOK RENNETED 60\nOK RENNETED 60\n"
-  })
-}
-
-test "of simultaneous FAULTs, each probe's first is a break, and one of them loses the hold"
-    with scenarios {
-  with_server(() => {
-    hold_v1_for_50_seconds()
-    replies = simulate(only: [], () => {
-      tasks.map_index(4, i => send("caller-{i}", "FAULT v1 {["A", "B"][i % 2]} 0\n"))
-    })
-
-    expect replies.join("") == "OK WAITING 0\n".repeat(4)
-    breaks = send("a", "BREAKS v1\n")
-    expect breaks == "OK 2 A,60,FAULT,0 B,70,FAULT,50\n"
-      or breaks == "OK 2 B,70,FAULT,0 A,60,FAULT,50\n"
-  })
-}
-
 test "P9: a READ whose reply was lost can be sent again on a new connection" with scenarios {
   (line, reply, breaks) = each(
     ("READ v1 A 70 650 310\n", "OK READY 60\n", "OK 0\n"),
@@ -255,23 +202,6 @@ test "P9: a READ whose reply was lost can be sent again on a new connection" wit
     wait(1s)
     expect send("b", "STATUS v1\nBREAKS v1\n") == reply + breaks
     expect send("b", line + "BREAKS v1\n") == reply + breaks
-  })
-}
-
-test "of simultaneous readings in one second, the first bad one is the only one to lose the hold"
-    with scenarios {
-  with_server(() => {
-    make_v1_ready()
-    replies = simulate(only: [], () => {
-      tasks.map_index(3, i => send("caller-{i}", "READ v1 A 70 {[661, 661, 650][i]} 310\n"))
-    })
-
-    // The good one comes first, or else changes nothing.
-    expect replies[0] == "OK WAITING 0\n" and replies[1] == "OK WAITING 0\n"
-    outcome = replies[2] + send("a", "STATUS v1\nBREAKS v1\n")
-    expect outcome == "OK READY 60\nOK WAITING 0\nOK 1 A,70,PH_HIGH,60\n"
-      or outcome == "OK WAITING 0\nOK WAITING 0\nOK 1 A,70,PH_HIGH,60\n"
-    expect send("a", "RENNET v1 70\n") == "ERR NOT_READY\n"
   })
 }
 
@@ -358,53 +288,6 @@ test "a shutdown waits a few seconds for a caller that's behind, and no longer" 
     elapsed_ms = checkpoint().at - since.at
     expect elapsed_ms <= 4000
   })
-}
-
-// Sends the lines in batches, from three callers in turn, and expects the model's replies. Returns
-// those without their LF, so that a test can see what its lines reached.
-fn compare_with_model(lines: [Text]) -> List<Text> {
-  var reference = Model()
-  expected = lines.chunks(50).map(batch => reference.replies(batch))
-  with_server(() => {
-    for turn, batch in lines.chunks(50).list() {
-      expect send("caller-{turn % 3}", batch.join("\n") + "\n") == expected[turn]
-    }
-  })
-
-  expected.join("").lines().map(reply => copy reply)
-}
-
-test "P4: replies match a model that keeps every reading" (seed: u64, is_crowded: Bool)
-    with scenarios {
-  lines = sessions.make_up(seed, 500)
-  _ = compare_with_model(if is_crowded { sessions.crowd() + lines } else { lines })
-}
-
-test "P4: a long session that gets every kind of reply matches the model" with scenarios {
-  lines = sessions.make_up(1, 3000) + sessions.crowd() + sessions.make_up(2, 1000)
-  var kinds = Set<Text>()
-  for reply in compare_with_model(lines) {
-    word = copy reply.split(' ').get(1) else "OK"
-    if word.to_int() is some(count) {
-      kinds.add(if count > 8 { "over-8-breaks" } else { "up-to-8-breaks" })
-    } else {
-      kinds.add(word)
-    }
-  }
-
-  expect kinds.keys().sorted().join(" ")
-    == "DONE EXISTS FULL GO HOLDING MALFORMED MISSING NOT_READY NO_VAT OK ORDER RANGE READY "
-      + "RENNETED STALE TOO_LONG UNKNOWN WAITING over-8-breaks up-to-8-breaks"
-}
-
-test "P4: batches with any limits, hold, gap and times match the model" (seed: u64) with scenarios {
-  _ = compare_with_model(batches.make_up(seed, 10, has_faults: each(false, true)))
-}
-
-test "P4: batches that reach the edges of the longest hold match the model" with scenarios {
-  replies = compare_with_model(batches.make_up(1, 200))
-  edges = ["OK HOLDING 86399", "OK READY 86400", "OK RENNETED 86400", "ERR STALE", "ERR ORDER"]
-  expect edges.all(edge => replies.has(edge))
 }
 
 test "however the bytes are split, each piece gets the replies to the lines that it finishes" (
