@@ -44,11 +44,16 @@ pub fn Outbox.send_during<R, E>(edit self, work: fn() -> R fails E) -> R fails E
 // Waits, with no time limit, until the caller's system has all the replies or the caller is gone.
 pub fn Outbox.finish(edit self) {
   @send_down_to(0)
-  if @size > 0 or not @takes_replies or Net.unacked_bytes(@socket) == 0 { return }
+  has_sent_all = @takes_replies and @size == 0
+  if has_sent_all { @wait_for_delivery() }
+}
 
-  // Once a socket is closed, Linux keeps what it couldn't deliver for only a few minutes. So
-  // it stays open, but the caller needn't wait for the end of the stream.
-  Net.shutdown(@socket)
+// Waits until TCP has delivered what it was given. Once a socket is closed, Linux keeps what it
+// couldn't deliver for only a few minutes, so the socket has to stay open until then.
+fn Outbox.wait_for_delivery(self) {
+  if Net.unacked_bytes(@socket) == 0 { return }
+
+  Net.shutdown(@socket)  // The caller then sees the end of the stream right after its last reply.
   while Net.unacked_bytes(@socket) > 0 and Net.peek(@socket) is not :broken {
     if tasks.sleep(100ms) is not :woke { return }
   }
