@@ -1,6 +1,7 @@
-// Why R6, which looks only at the stored runs, agrees with the history.
+// The lemmas that `step` and the promises rest on.
 part of vat
 
+// R6, which looks only at the stored runs, agrees with the history.
 proof fn r6_is_a_hold(vat: Vat, now: Int) {
   claim r6_allows(vat, now) == (not vat.is_renneted and shows_a_hold(vat.history, vat.limits, now))
 
@@ -63,4 +64,33 @@ proof fn hold_is_in_run(
 
   // No hold reaches back across the break before the run.
   if track is :good(run) { prove not vouches_for(run.start - 1, probe, history, limits) }
+}
+
+// R10's start, as seen from `time`, is a lower bound on every run that can still lead to rennet.
+proof fn starts_never_fall(vat: Vat, time: Time, later: [Event]) {
+  require are_dated_from(time, later)
+
+  spec last = after_all(vat, later)
+  claim last.limits == vat.limits and (last.is_renneted or not vat.is_renneted)
+  claim start_by_r10(last.a, time, vat.limits) >= start_by_r10(vat.a, time, vat.limits)
+  claim start_by_r10(last.b, time, vat.limits) >= start_by_r10(vat.b, time, vat.limits)
+
+  if later.size > 0 { starts_never_fall(vat, time, later[..later.size - 1]) }
+}
+
+// Once a probe has had a bad reading at `date`, any run that it has began with a later good one.
+proof fn runs_start_at_later_readings(vat: Vat, probe: Probe, date: Time, later: [Event]) {
+  require track_of(vat, probe) is :bad(latest, _) and latest == date
+
+  spec last = after_all(vat, later)
+  claim last.limits == vat.limits
+  claim match track_of(last, probe) {
+    :unread => false
+    :bad(latest, _) => latest >= date
+    :good(run) => run.start > date and has_good_in(date + 1, run.start, probe, later, vat.limits)
+  }
+
+  if later.size > 0 {
+    runs_start_at_later_readings(vat, probe, date, later[..later.size - 1])
+  }
 }
