@@ -210,7 +210,7 @@ fn Vat.ask_for_rennet(self, time: Time) -> (Vat, Reply) {
 fn Vat.rennet_refusal(self, time: Time) -> Refusal? {
   if @a.has_reading_after(time) or @b.has_reading_after(time) { return :order }
   if @phase() is not :ready { return :not_ready }
-  if @a.is_stale(time, @limits.gap) or @b.is_stale(time, @limits.gap) { return :stale }
+  if @a.is_silent_at(time, @limits.gap) or @b.is_silent_at(time, @limits.gap) { return :stale }
   none
 }
 
@@ -226,8 +226,11 @@ fn Vat.held(self) -> Int {
   max(min(a.latest, b.latest) - max(a.start, b.start), 0)
 }
 
+// R1: both measures lie within the limits, ends included. A FAULT has none, so it's never good.
 fn Limits.allow(self, value: Value) -> Bool {
-  @trouble(value, is_silent: false) == Trouble { is_silent: false }
+  value is :measured(ph, temperature)
+    and @ph_low <= ph <= @ph_high
+    and @temperature_low <= temperature <= @temperature_high
 }
 
 fn Limits.trouble(self, value: Value, is_silent: Bool) -> Trouble {
@@ -255,12 +258,13 @@ fn Track.latest(self) -> Time? {
 
 fn Track.has_reading_after(self, time: Time) -> Bool { @latest() is some(latest) and latest > time }
 
-fn Track.is_stale(self, time: Time, gap: Period) -> Bool {
+// A silence over the gap ends a run (R3), shows as SILENT (R10 and R11), and makes a RENNET STALE.
+fn Track.is_silent_at(self, time: Time, gap: Period) -> Bool {
   @latest() is some(latest) and time - latest > gap
 }
 
 fn Track.state(self, time: Time, limits: Limits) -> ProbeState {
-  is_silent = @is_stale(time, limits.gap)
+  is_silent = @is_silent_at(time, limits.gap)
   match self {
     :unread => :unread
     :bad(latest, value) => :latest(latest, limits.trouble(value, is_silent))
@@ -270,7 +274,7 @@ fn Track.state(self, time: Time, limits: Limits) -> ProbeState {
 
 // Returns the earliest start that the probe's run can have, if requests go on from `time`.
 fn Track.earliest_start(self, time: Time, gap: Period) -> Int {
-  if self is :good(run) and not @is_stale(time, gap) { return run.start }
+  if self is :good(run) and not @is_silent_at(time, gap) { return run.start }
   if @latest() is some(latest) { max(time, latest + 1) } else { time }
 }
 
@@ -284,7 +288,7 @@ fn Track.date(self, reading: Reading) -> Time? {
 // Returns why a dated reading ends the probe's run, or none if it isn't a break.
 fn Track.break_trouble(self, reading: Reading, limits: Limits) -> Trouble? {
   if self is not :good(_) { return none }
-  is_silent = @is_stale(reading.time, limits.gap)
+  is_silent = @is_silent_at(reading.time, limits.gap)
   if limits.allow(reading.value) and not is_silent { return none }
   limits.trouble(reading.value, is_silent)
 }
@@ -292,7 +296,7 @@ fn Track.break_trouble(self, reading: Reading, limits: Limits) -> Trouble? {
 // Returns the track after a reading that has been given its date.
 fn Track.after(self, reading: Reading, limits: Limits) -> Track {
   if not limits.allow(reading.value) { return :bad(reading.time, reading.value) }
-  if self is :good(run) and not @is_stale(reading.time, limits.gap) {
+  if self is :good(run) and not @is_silent_at(reading.time, limits.gap) {
     return :good(Run { ..run, latest: reading.time })
   }
 

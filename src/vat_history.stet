@@ -41,7 +41,7 @@ spec fn stands_for(track: Track, probe: Probe, history: [Reading], limits: Limit
     :good(run) => ends_at(run.latest, probe, history)
       and not has_bad_since(run.start, probe, history, limits)
       and has_no_long_silence(run, probe, history, limits)
-      and starts_after_a_break(run, probe, history, limits)
+      and cannot_start_earlier(run, probe, history, limits)
   }
 }
 
@@ -68,8 +68,9 @@ spec fn has_no_long_silence(run: Run, probe: Probe, history: [Reading], limits: 
   }
 }
 
-// The run is as long as it can be: a bad reading cuts it off from any that came within a gap of it.
-spec fn starts_after_a_break(run: Run, probe: Probe, history: [Reading], limits: Limits) -> Bool {
+// The run is as long as it can be. Either the probe has no reading in the gap before it, as with a
+// first run or one after a silence, or a bad reading cuts it off from those that it has.
+spec fn cannot_start_earlier(run: Run, probe: Probe, history: [Reading], limits: Limits) -> Bool {
   every reading in history {
     if reading.probe == probe and run.start - limits.gap <= reading.time < run.start {
       has_bad_since(reading.time, probe, history, limits)

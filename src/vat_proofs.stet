@@ -62,7 +62,7 @@ proof fn hold_is_in_run(
   // The last second makes the run fresh.
   prove vouches_for(now - 1, probe, history, limits)
 
-  // No hold reaches back across the break before the run.
+  // No hold reaches back past the run's start.
   if track is :good(run) { prove not vouches_for(run.start - 1, probe, history, limits) }
 }
 
