@@ -59,23 +59,16 @@ pub fn Vat.new(limits: Limits) -> Vat {
   Vat { limits }
 }
 
-// The step function of P1 to P3.
+// The step function of P1 to P3. Its claims are about every event. Those about one kind are on
+// `Vat.record` and `Vat.ask_for_rennet`, and the first claim here makes them true of `step` too.
 pub fn step(vat: Vat, event: Event) -> (Vat, Reply) {
-  // P1: RENNET is granted exactly when R6 allows. That changes the phase and not `held`.
-  claim if event is :rennet(time) {
-    if r6_allows(vat, time) {
-      result.0.is_renneted and result.1 is :status(:renneted, held) and held == held_by_r4(vat)
-    } else {
-      result.1 is :refused(_)
-    }
+  claim match event {
+    :reading(reading) => result == vat.record(reading)
+    :rennet(time) => result == vat.ask_for_rennet(time)
   }
 
-  // Rules 1 to 3 of NOTES.md, on the readings themselves and not on the runs: a vat gets rennet
-  // exactly when it hasn't had any, and its history shows a whole hold that has lasted until now.
-  claim if event is :rennet(time) {
-    (result.1 is not :refused(_))
-      == (not vat.is_renneted and shows_a_hold(vat.history, vat.limits, time))
-  }
+  // A success reports the vat as it stands afterward.
+  claim result.1 is :refused(_) or result.1 == result.0.status()
 
   // A refusal gives the first of the spec's failures that applies.
   claim if result.1 is :refused(refusal) { first_failure(vat, event) == refusal }
@@ -83,71 +76,110 @@ pub fn step(vat: Vat, event: Event) -> (Vat, Reply) {
   // P2: a refusal gives back the record that it took.
   claim if result.1 is :refused(_) { result.0 == vat }
 
-  // P3 and R8: on an unrenneted vat, a FAULT or a bad reading that obeys R2 gives WAITING with
-  // `held` 0.
-  claim if event is :reading(reading)
-      and can_take(vat, reading)
-      and not is_good(vat.limits, reading) {
-    result.1 == :status(:waiting, 0)
-      and track_of(result.0, reading.probe) == :bad(date_by_r8(vat, reading), reading.value)
-  }
-
-  // R2: an unrenneted vat accepts any FAULT, and just the READs that aren't earlier than their
-  // probe's latest reading.
-  claim if event is :reading(reading) { (result.1 is not :refused(_)) == can_take(vat, reading) }
-
-  // R3: a good reading changes nothing that's stored if its probe had a bad one in that second.
-  // Any other continues its probe's run, or else starts one.
-  claim if event is :reading(reading) and can_take(vat, reading) and is_good(vat.limits, reading) {
-    if has_bad_since(reading.time, reading.probe, vat.history, vat.limits) {
-      result.1 == :status(:waiting, 0) and result.0 == Vat { ..vat, history: result.0.history }
-    } else {
-      track_of(result.0, reading.probe) is :good(run)
-        and run.latest == reading.time
-        and run.start == start_by_r3(vat, reading)
-    }
-  }
-
-  // The history gains each accepted reading, with its date, and nothing else.
-  claim if event is :reading(reading) and result.1 is not :refused(_) {
-    result.0.history == vat.history + [Reading { ..reading, time: date_by_r8(vat, reading) }]
-  } else {
-    result.0.history == vat.history
-  }
-
-  // R11: a break is counted and goes first in the list, and nothing else changes the breaks.
-  claim if event is :reading(reading) and is_break(vat, reading) {
-    result.0.breaks.count == vat.breaks.count + 1
-      and records(result.0.breaks.newest[0], vat, reading)
-      and result.0.breaks.newest[1..] == vat.breaks.newest.first_items(7)
-  } else {
-    result.0.breaks == vat.breaks
-  }
+  // A renneted vat refuses everything, so nobody gets rennet twice.
+  claim if vat.is_renneted { result.1 == :refused(:done) }
 
   // P8: `held` never falls without a break that says how much there was.
   claim if held_by_r4(result.0) < held_by_r4(vat) {
     result.0.breaks.count > vat.breaks.count and result.0.breaks.newest[0].lost == held_by_r4(vat)
   }
 
-  // Nobody gets rennet twice, or without asking.
-  claim if vat.is_renneted { result.1 == :refused(:done) }
-  claim if event is :reading(_) { result.0.is_renneted == vat.is_renneted }
-
-  // The limits never change, and a probe's run changes only by its own reading.
   claim result.0.limits == vat.limits
-  claim result.0.a == vat.a or event is :reading(Reading { probe: :a, .. })
-  claim result.0.b == vat.b or event is :reading(Reading { probe: :b, .. })
-
-  // A success reports the vat as it stands afterward.
-  claim result.1 is :refused(_) or result.1 == result.0.status()
   claim never panics
 
-  proof if event is :rennet(time) { r6_is_a_hold(vat, time) }
-  if vat.is_renneted { return (vat, :refused(:done)) }
   match event {
     :reading(reading) => vat.record(reading)
     :rennet(time) => vat.ask_for_rennet(time)
   }
+}
+
+fn Vat.ask_for_rennet(self, time: Time) -> (Vat, Reply) {
+  // P1: RENNET is granted exactly when R6 allows. That changes the phase and not `held`.
+  claim if r6_allows(self, time) {
+    result.0.is_renneted and result.1 is :status(:renneted, held) and held == held_by_r4(self)
+  } else {
+    result.1 is :refused(_)
+  }
+
+  // Rules 1 to 3 of NOTES.md, on the readings themselves and not on the runs: a vat gets rennet
+  // exactly when it hasn't had any, and its history shows a whole hold that has lasted until now.
+  claim (result.1 is not :refused(_))
+    == (not @is_renneted and shows_a_hold(@history, @limits, time))
+
+  // RENNET leaves the readings and the breaks alone.
+  claim result.0.a == @a and result.0.b == @b
+  claim result.0.history == @history and result.0.breaks == @breaks
+
+  proof r6_is_a_hold(self, time)
+  if @rennet_refusal(time) is some(refusal) { return (self, :refused(refusal)) }
+  next = Vat { ..self, is_renneted: true }
+  (next, next.status())
+}
+
+fn Vat.rennet_refusal(self, time: Time) -> Refusal? {
+  if @is_renneted { return :done }
+  if @a.has_reading_after(time) or @b.has_reading_after(time) { return :order }
+  if @phase() is not :ready { return :not_ready }
+  if @a.is_silent_at(time, @limits.gap) or @b.is_silent_at(time, @limits.gap) { return :stale }
+  none
+}
+
+// Takes a READ or a FAULT.
+fn Vat.record(self, sent: Reading) -> (Vat, Reply) {
+  // R2: an unrenneted vat accepts any FAULT, and just the READs that aren't earlier than their
+  // probe's latest reading.
+  claim (result.1 is not :refused(_)) == can_take(self, sent)
+
+  // The history gains each accepted reading, with its date, and nothing else.
+  claim if result.1 is not :refused(_) {
+    result.0.history == @history + [Reading { ..sent, time: date_by_r8(self, sent) }]
+  } else {
+    result.0.history == @history
+  }
+
+  // P3 and R8: a FAULT or a bad reading that's accepted gives WAITING with `held` 0.
+  claim if can_take(self, sent) and not is_good(@limits, sent) {
+    result.1 == :status(:waiting, 0)
+      and track_of(result.0, sent.probe) == :bad(date_by_r8(self, sent), sent.value)
+  }
+
+  // R3: a good reading changes nothing that's stored if its probe had a bad one in that second.
+  // Any other continues its probe's run, or else starts one.
+  claim if can_take(self, sent) and is_good(@limits, sent) {
+    if has_bad_since(sent.time, sent.probe, @history, @limits) {
+      result.1 == :status(:waiting, 0) and result.0 == Vat { ..self, history: result.0.history }
+    } else {
+      track_of(result.0, sent.probe) is :good(run)
+        and run.latest == sent.time
+        and run.start == start_by_r3(self, sent)
+    }
+  }
+
+  // R11: a break is counted and goes first in the list, and no other reading changes the breaks.
+  claim if is_break(self, sent) {
+    result.0.breaks.count == @breaks.count + 1
+      and records(result.0.breaks.newest[0], self, sent)
+      and result.0.breaks.newest[1..] == @breaks.newest.first_items(7)
+  } else {
+    result.0.breaks == @breaks
+  }
+
+  // A reading never grants rennet, and leaves the other probe alone.
+  claim result.0.is_renneted == @is_renneted
+  claim if sent.probe is :a { result.0.b == @b } else { result.0.a == @a }
+
+  if @is_renneted { return (self, :refused(:done)) }
+  var next = self
+  edit track = if sent.probe is :a { next.a } else { next.b }
+  date = track.date(sent) else return (self, :refused(:order))
+  reading = Reading { ..sent, time: date }
+  if track.break_trouble(reading, @limits) is some(trouble) {
+    next.breaks.add(Break { probe: reading.probe, time: date, trouble, lost: @held() })
+  }
+
+  track = track.after(reading, @limits)
+  next.history = proof_only(@history + [reading])
+  (next, next.status())
 }
 
 pub fn Vat.status(self) -> Reply {
@@ -183,35 +215,6 @@ pub fn Vat.why(self, time: Time) -> Reply {
     a: @a.state(time, @limits),
     b: @b.state(time, @limits),
   })
-}
-
-fn Vat.record(self, sent: Reading) -> (Vat, Reply) {
-  require not @is_renneted
-
-  var next = self
-  edit track = if sent.probe is :a { next.a } else { next.b }
-  date = track.date(sent) else return (self, :refused(:order))
-  reading = Reading { ..sent, time: date }
-  if track.break_trouble(reading, @limits) is some(trouble) {
-    next.breaks.add(Break { probe: reading.probe, time: date, trouble, lost: @held() })
-  }
-
-  track = track.after(reading, @limits)
-  next.history = proof_only(@history + [reading])
-  (next, next.status())
-}
-
-fn Vat.ask_for_rennet(self, time: Time) -> (Vat, Reply) {
-  if @rennet_refusal(time) is some(refusal) { return (self, :refused(refusal)) }
-  next = Vat { ..self, is_renneted: true }
-  (next, next.status())
-}
-
-fn Vat.rennet_refusal(self, time: Time) -> Refusal? {
-  if @a.has_reading_after(time) or @b.has_reading_after(time) { return :order }
-  if @phase() is not :ready { return :not_ready }
-  if @a.is_silent_at(time, @limits.gap) or @b.is_silent_at(time, @limits.gap) { return :stale }
-  none
 }
 
 fn Vat.phase(self) -> Phase {
