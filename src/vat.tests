@@ -17,23 +17,17 @@ fn bad(probe: Probe, time: Time) -> Event {
 
 fn fault(probe: Probe, time: Time) -> Event { :reading(Reading { probe, time, value: :fault }) }
 
-// Gives the events to a new vat, and returns the reply to the last.
-fn reply_to(events: [Event]) -> Reply {
-  var vat = Vat(limits), reply = vat.status()
-  for event in events {
-    (next, next_reply) = step(vat, event)
-    vat = next
-    reply = next_reply
-  }
-
-  reply
+// Gives the events to a new vat, and returns that vat with the reply to the last.
+fn play(events: [Event]) -> (Vat, Reply) {
+  opened = Vat(limits)
+  var outcome = (opened, opened.status())
+  for event in events { outcome = step(outcome.0, event) }
+  outcome
 }
 
-fn vat_after(events: [Event]) -> Vat {
-  var vat = Vat(limits)
-  for event in events { vat = step(vat, event).0 }
-  vat
-}
+fn vat_after(events: [Event]) -> Vat { play(events).0 }
+
+fn reply_to(events: [Event]) -> Reply { play(events).1 }
 
 fn why(events: [Event], time: Time) -> Text { vat_after(events).why(time).line() }
 
@@ -41,6 +35,8 @@ fn breaks_after(events: [Event]) -> Text { vat_after(events).breaks.text() }
 
 // Both probes are good from 10 to 70.
 const complete_hold: List<Event> = [good(:a, 10), good(:b, 10), good(:a, 70), good(:b, 70)]
+
+// Readings, runs and the hold (R1 to R5).
 
 test "a reading at the ends of the limits is good" {
   reading = Reading { probe: :b, time: 0, value: :measured(each(640, 660), each(300, 330)) }
@@ -59,6 +55,36 @@ test "a probe's times may repeat but not go back, even after a bad reading" {
   expect reply_to([first, each(good(:a, 4), bad(:a, 4))]) == :refused(:order)
   expect reply_to([first, good(:b, 4)]) is :status(_, 0)
 }
+
+// R2 refuses the reading, and a refusal changes nothing (P2). A controller that wants to stop the
+// hold sends FAULT, which is never out of order.
+test "a bad reading that's out of order leaves the vat READY" {
+  expect reply_to(complete_hold + [bad(:a, each(40, 69)), :rennet(70)]) == :status(:renneted, 60)
+}
+
+// Callers supply all times, so the server can't tell that this one is wrong. It becomes the probe's
+// latest, and the mistake then withholds rennet, which is safer than granting it.
+test "a time far in the future blocks rennet" {
+  events = complete_hold + [good(:a, 9_999_999_999)]
+  expect reply_to(events + [each(good(:a, 71), Event.rennet(71))]) == :refused(:order)
+  expect reply_to(events + [:rennet(9_999_999_999)]) == :refused(:not_ready)
+}
+
+test "held is the time that both runs share" {
+  expect reply_to([good(:a, 0), good(:a, 60), good(:b, 1), good(:b, 61)]) == :status(:holding, 59)
+  expect reply_to([good(:a, 0), good(:a, 60), good(:b, 9_999_999_999)]) == :status(:holding, 0)
+  expect reply_to(complete_hold) == :status(:ready, 60)
+}
+
+test "READY is lost by a bad reading, or by a silence longer than the gap" {
+  probe = each(Probe.all)
+  expect reply_to(complete_hold + [bad(probe, 71)]) == :status(:waiting, 0)
+  expect reply_to(complete_hold + [bad(probe, 71), good(probe, 72)]) == :status(:holding, 0)
+  expect reply_to(complete_hold + [good(probe, 130)]) == :status(:ready, 60)
+  expect reply_to(complete_hold + [good(probe, 131)]) == :status(:holding, 0)
+}
+
+// Readings that share a second (R2 and R3).
 
 test "a good reading in the same second continues the run, and adds no time" {
   expect reply_to(complete_hold + [good(each(Probe.all), 70)]) == :status(:ready, 60)
@@ -108,19 +134,30 @@ test "once a second has had a bad reading, no more in it are breaks" {
   expect breaks_after(events) == "1 A,0,PH_HIGH,0"
 }
 
-test "held is the time that both runs share" {
-  expect reply_to([good(:a, 0), good(:a, 60), good(:b, 1), good(:b, 61)]) == :status(:holding, 59)
-  expect reply_to([good(:a, 0), good(:a, 60), good(:b, 9_999_999_999)]) == :status(:holding, 0)
-  expect reply_to(complete_hold) == :status(:ready, 60)
+test "a FAULT takes the place of a reading with the same date" {
+  events: List<Event> = [each(good(:a, 5), bad(:a, 5)), fault(:a, each(0, 5))]
+  expect why(events, 5) == "OK NOT_READY 66 A,5,FAULT B,-,UNREAD\n"
 }
 
-test "READY is lost by a bad reading, or by a silence longer than the gap" {
-  probe = each(Probe.all)
-  expect reply_to(complete_hold + [bad(probe, 71)]) == :status(:waiting, 0)
-  expect reply_to(complete_hold + [bad(probe, 71), good(probe, 72)]) == :status(:holding, 0)
-  expect reply_to(complete_hold + [good(probe, 130)]) == :status(:ready, 60)
-  expect reply_to(complete_hold + [good(probe, 131)]) == :status(:holding, 0)
+test "of readings that share a second, WHY shows the bad one that arrived last" {
+  first = each(good(:a, 5), bad(:a, 5), fault(:a, 5))
+  cold = Event.reading(Reading { probe: :a, time: 5, value: :measured(650, 299) })
+  expect why([first, cold], 5) == "OK NOT_READY 66 A,5,TEMP_LOW B,-,UNREAD\n"
+  expect why([first, cold, good(:a, 5)], 5) == "OK NOT_READY 66 A,5,TEMP_LOW B,-,UNREAD\n"
 }
+
+test "P9: a READ that's sent again gets the same reply, and changes nothing" {
+  before = vat_after(each(List<Event>(), complete_hold, complete_hold + [fault(:a, 70)]))
+  time: Time = each(70, 71, 131)
+  event = each(good(:a, time), bad(:a, time))
+  (once, reply) = step(before, event)
+  expect reply is :status(_, _)
+  (twice, second_reply) = step(once, event)
+  expect second_reply == reply
+  expect (twice.a, twice.b, twice.breaks) == (once.a, once.b, once.breaks)
+}
+
+// RENNET (R6).
 
 test "RENNET is granted from the later latest reading until a gap after the earlier" {
   events = complete_hold + [good(each(Probe.all), 80)]
@@ -141,27 +178,7 @@ test "a renneted vat answers DONE, even to what's out of order" {
   expect reply_to(complete_hold + [:rennet(70), late]) == :refused(:done)
 }
 
-test "P9: a READ that's sent again gets the same reply, and changes nothing" {
-  before = vat_after(each(List<Event>(), complete_hold, complete_hold + [fault(:a, 70)]))
-  time: Time = each(70, 71, 131)
-  event = each(good(:a, time), bad(:a, time))
-  (once, reply) = step(before, event)
-  expect reply is :status(_, _)
-  (twice, second_reply) = step(once, event)
-  expect second_reply == reply
-  expect (twice.a, twice.b, twice.breaks) == (once.a, once.b, once.breaks)
-}
-
-// The owner has confirmed these two.
-test "a bad reading that's out of order leaves the vat READY" {
-  expect reply_to(complete_hold + [bad(:a, each(40, 69)), :rennet(70)]) == :status(:renneted, 60)
-}
-
-test "a time far in the future blocks rennet" {
-  events = complete_hold + [good(:a, 9_999_999_999)]
-  expect reply_to(events + [each(good(:a, 71), Event.rennet(71))]) == :refused(:order)
-  expect reply_to(events + [:rennet(9_999_999_999)]) == :refused(:not_ready)
-}
+// FAULT (R8).
 
 test "a FAULT of any time stops the hold, unless the vat has had rennet" {
   event = fault(each(Probe.all), each(0, 70, 71, 9_999_999_999))
@@ -187,6 +204,8 @@ test "after a FAULT, rennet takes a whole new hold" {
   expect reply_to(events + [good(:a, 131), :rennet(131)]) == :status(:renneted, 60)
 }
 
+// WHY (R9 and R10).
+
 test "WHY gives RENNET's verdict, and a probe is SILENT just past the gap" {
   events = complete_hold + [good(:a, 80)]
   expect why(events, 79) == "OK ORDER 70 A,80,GOOD B,70,GOOD\n"
@@ -209,18 +228,6 @@ test "WHY names all that's wrong with a probe's latest reading" {
   expect why(events, 66) == "OK NOT_READY 126 A,-,UNREAD B,5,SILENT+{words}\n"
 }
 
-test "a FAULT takes the place of a reading with the same date" {
-  events: List<Event> = [each(good(:a, 5), bad(:a, 5)), fault(:a, each(0, 5))]
-  expect why(events, 5) == "OK NOT_READY 66 A,5,FAULT B,-,UNREAD\n"
-}
-
-test "of readings that share a second, WHY shows the bad one that arrived last" {
-  first = each(good(:a, 5), bad(:a, 5), fault(:a, 5))
-  cold = Event.reading(Reading { probe: :a, time: 5, value: :measured(650, 299) })
-  expect why([first, cold], 5) == "OK NOT_READY 66 A,5,TEMP_LOW B,-,UNREAD\n"
-  expect why([first, cold, good(:a, 5)], 5) == "OK NOT_READY 66 A,5,TEMP_LOW B,-,UNREAD\n"
-}
-
 test "a good reading that follows a silence is GOOD, and rennet is due a hold after it" {
   expect why(complete_hold + [good(:a, 131), good(:b, 130)], 131)
     == "OK NOT_READY 191 A,131,GOOD B,130,GOOD\n"
@@ -231,6 +238,8 @@ test "due follows a bad reading that's later than WHY's time, even past the last
   expect why([bad(:a, 9_999_999_999)], 0)
     == "OK ORDER 10000000060 A,9999999999,PH_HIGH B,-,UNREAD\n"
 }
+
+// BREAKS (R11).
 
 test "a break is a bad reading, one that follows a silence, or both" {
   expect breaks_after(complete_hold + [good(:a, 130)]) == "0"
