@@ -1,28 +1,21 @@
 // Runs the built server against slow readers, on real sockets and in real time, since the simulated
 // network has none of Linux's timers. It takes about seven minutes, and README.md has the command.
-import exec
 import net
-import settings
 import tasks
+import /test/harness { max_backlog, read_to_end, unknown, with_server }
 
 const ready = "OK READY 60\n"
 
 fn main() {
-  program = Env.get("PROGRAM") else panic("PROGRAM isn't set")
-  port = settings.port("PORT") else panic("PORT isn't set")
-  command = exec.any_program(program, [])
-  :started(server) = exec.start(command, exec.Start { output: :pipe, error: :inherit })
-    else panic("the server didn't start")
-  if Exec.stream(server, :output)?.next() is none { panic("the server didn't start") }
-
-  call_behind_a_crowd(port)
-  _ = tasks.all(
-    () => read_50_replies_a_second(port),
-    () => read_late_after_half_close(port, 15_000),  // These all fit in the sockets' buffers.
-    () => read_late_after_half_close(port, 349_525),
-    () => stay_further_behind(port),
-  )
-  if exec.stop(server, :term, 10s) is not :exited(0) { panic("the server didn't stop cleanly") }
+  with_server(port => {
+    call_behind_a_crowd(port)
+    _ = tasks.all(
+      () => read_50_replies_a_second(port),
+      () => read_late_after_half_close(port, 15_000),  // These all fit in the sockets' buffers.
+      () => read_late_after_half_close(port, max_backlog / unknown.size),
+      () => stay_further_behind(port),
+    )
+  })
 }
 
 // The crowd's lines take the server several seconds, and the next caller's may be a FAULT.
@@ -35,7 +28,7 @@ fn call_behind_a_crowd(port: net.Port) {
 
   began = Clock.monotonic()
   reply = ask(port, "\n")
-  if reply != "ERR UNKNOWN\n" or Clock.monotonic() - began > 1s {
+  if reply != unknown or Clock.monotonic() - began > 1s {
     panic("a new caller had to wait for the crowd")
   }
 }
@@ -56,7 +49,7 @@ fn read_late_after_half_close(port: net.Port, count: Size) {
   caller.add("\n".repeat(count))
   Net.shutdown(caller)
   _ = tasks.sleep(400s)
-  if read_to_end(caller) != "ERR UNKNOWN\n".repeat(count) { panic("a late reader lost replies") }
+  if read_to_end(caller) != unknown.repeat(count) { panic("a late reader lost replies") }
 }
 
 fn stay_further_behind(port: net.Port) {
@@ -96,10 +89,4 @@ fn read_slowly(caller: net.Conn, replies_per_second: Size, seconds: Size) -> Tex
   }
 
   bytes.utf8_lossy()
-}
-
-fn read_to_end(caller: net.Conn) -> Text {
-  var text = ""
-  while caller.next() is some(bytes) { text.add(bytes.utf8_lossy()) }
-  text
 }

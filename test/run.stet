@@ -1,35 +1,27 @@
-// Runs the built server on real sockets, at the sizes that a simulation can't reach. The program's
-// path is in PROGRAM, and the server inherits the free port in PORT.
-import exec
+// Runs the built server on real sockets, at the sizes that a simulation can't reach.
 import net
-import settings
 import tasks
+import ./harness { max_backlog, read_to_end, unknown, with_server }
 
 const vat_count = 64
 const hold = 86_400
 const last_time = 9_999_999_999
 
 fn main() {
-  program = Env.get("PROGRAM") else panic("PROGRAM isn't set")
-  port = settings.port("PORT") else panic("PORT isn't set")
-  command = exec.any_program(program, [])
-  :started(server) = exec.start(command, exec.Start { output: :pipe, error: :inherit })
-    else panic("the server didn't start")
-  if Exec.stream(server, :output)?.next() is none { panic("the server didn't start") }
-
-  client = net.connect("127.0.0.1", port)
-  for ending in Ending.all { hang_up_after_bad_reading(client, port, ending) }
-  half_close_after_empty_lines(port)
-  fall_4_mib_behind(client, port)
-  fall_far_behind(port)
-  replay_a_day_unread(client, port)
-  open_every_vat(client)
-  send_huge_line(client)
-  report_for_a_day(client)
-  race_for_rennet(port)
-  break_for_a_day(client)
-  break_within_a_second(client)
-  if exec.stop(server, :term, 10s) is not :exited(0) { panic("the server didn't stop cleanly") }
+  with_server(port => {
+    client = net.connect("127.0.0.1", port)
+    for ending in Ending.all { hang_up_after_bad_reading(client, port, ending) }
+    half_close_after_empty_lines(port)
+    fall_4_mib_behind(client, port)
+    fall_far_behind(port)
+    replay_a_day_unread(client, port)
+    open_every_vat(client)
+    send_huge_line(client)
+    report_for_a_day(client)
+    race_for_rennet(port)
+    break_for_a_day(client)
+    break_within_a_second(client)
+  })
 }
 
 type Ending = close | reset
@@ -55,18 +47,19 @@ fn half_close_after_empty_lines(port: net.Port) {
   caller = net.connect("127.0.0.1", port)
   caller.add("\n".repeat(30_000) + "STATUS")
   Net.shutdown(caller)
-  expect_until_end(caller, "ERR UNKNOWN\n".repeat(30_000))
+  expect_until_end(caller, unknown.repeat(30_000))
 }
 
 // R12. The replies come to exactly 4 MiB, and the last line counts before any of them is read.
 fn fall_4_mib_behind(client: net.Conn, port: net.Port) {
-  count = 349_524
+  last_replies = "OK\nOK WAITING 0\n"
+  count = (max_backlog - last_replies.size) / unknown.size
   caller = net.connect("127.0.0.1", port)
   exchange(client, "OPEN old 0 0 0 0 1 1\n", "OK WAITING 0\n")
   caller.add("\n".repeat(count) + "CLOSE old\nOPEN v 0 0 0 0 1 1\n")
   Net.shutdown(caller)
   wait_for_reply(client, "CLOSE v\n", "OK\n")
-  expect_until_end(caller, "ERR UNKNOWN\n".repeat(count) + "OK\nOK WAITING 0\n")
+  expect_until_end(caller, unknown.repeat(count) + last_replies)
 }
 
 // These replies are far more than a connection's memory limit, so the lines have to wait.
@@ -76,7 +69,7 @@ fn fall_far_behind(port: net.Port) {
   tasks.all(
     () => {
       _ = tasks.sleep(2s)
-      expect_until_end(caller, "ERR UNKNOWN\n".repeat(count))
+      expect_until_end(caller, unknown.repeat(count))
     },
     () => {
       caller.add("\n".repeat(count))
@@ -98,8 +91,7 @@ fn replay_a_day_unread(client: net.Conn, port: net.Port) {
 }
 
 fn expect_until_end(caller: net.Conn, expected: Str) {
-  var replies = ""
-  while caller.next() is some(bytes) { replies.add(bytes.utf8_lossy()) }
+  replies = read_to_end(caller)
   if replies != expected {
     panic("got {replies.size} bytes of replies, for {expected.size}")
   }
