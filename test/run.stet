@@ -7,6 +7,7 @@ const vat_count = 64
 const hold = 86_400
 const last_time = 9_999_999_999
 
+// Each step opens the vats that it needs, and closes them again, so the steps can run in any order.
 fn main() {
   with_server(port => {
     client = net.connect("127.0.0.1", port)
@@ -15,12 +16,13 @@ fn main() {
     fall_4_mib_behind(client, port)
     fall_far_behind(port)
     replay_a_day_unread(client, port)
-    open_every_vat(client)
-    send_huge_line(client)
-    report_for_a_day(client)
-    race_for_rennet(port)
-    break_for_a_day(client)
-    break_within_a_second(client)
+    with_one_place_left(client, () => {
+      open_one_vat_too_many(client)
+      send_huge_line(client)
+      hold_for_a_day_and_race(client, port)
+      break_for_a_day(client)
+      break_within_a_second(client)
+    })
   })
 }
 
@@ -90,33 +92,49 @@ fn replay_a_day_unread(client: net.Conn, port: net.Port) {
   expect_until_end(caller, "OK WAITING 0\n".repeat(2) + holding + "OK READY {hold}\n")
 }
 
-fn expect_until_end(caller: net.Conn, expected: Str) {
-  replies = read_to_end(caller)
-  if replies != expected {
-    panic("got {replies.size} bytes of replies, for {expected.size}")
-  }
-}
-
 // The names are as long as they may be.
 fn vat_name(number: Int) -> Text { "vat-{number.zero_pad(28)}" }
 
-fn open_every_vat(client: net.Conn) {
-  for number in 0..=vat_count {
-    expected = if number < vat_count { "OK WAITING 0\n" } else { "ERR FULL\n" }
-    exchange(client, "OPEN {vat_name(number)} 0 1400 0 1000 {hold} 1\n", expected)
+// Runs `steps` with all the vats open but `vat_name(0)`, so that a step's vat fills the server.
+fn with_one_place_left<E>(client: net.Conn, steps: fn() fails E) {
+  for number in 1..vat_count {
+    exchange(client, open_line(vat_name(number)), "OK WAITING 0\n")
   }
+
+  steps()
+  for number in 1..vat_count { exchange(client, "CLOSE {vat_name(number)}\n", "OK\n") }
+}
+
+// Returns an OPEN with the widest limits, the longest hold and the shortest gap.
+fn open_line(name: Str) -> Text { "OPEN {name} 0 1400 0 1000 {hold} 1\n" }
+
+// This needs the server to have just one place left.
+fn open_one_vat_too_many(client: net.Conn) {
+  exchange(client, open_line(vat_name(0)), "OK WAITING 0\n")
+  exchange(client, open_line(vat_name(vat_count)), "ERR FULL\n")
+  exchange(client, "CLOSE {vat_name(0)}\n", "OK\n")
 }
 
 // This is far more than a connection's memory limit, so it has to be discarded as it arrives.
 fn send_huge_line(client: net.Conn) {
+  name = vat_name(0)
+  exchange(client, open_line(name), "OK WAITING 0\n")
   mebibyte = "x".repeat(1 << 20)
   for _ in 0..64 { client.add(mebibyte) }
-  exchange(client, "\nSTATUS {vat_name(63)}\n", "ERR TOO_LONG\nOK WAITING 0\n")
+  exchange(client, "\nSTATUS {name}\n", "ERR TOO_LONG\nOK WAITING 0\n")
+  exchange(client, "CLOSE {name}\n", "OK\n")
+}
+
+fn hold_for_a_day_and_race(client: net.Conn, port: net.Port) {
+  name = vat_name(0)
+  exchange(client, open_line(name), "OK WAITING 0\n")
+  report_for_a_day(client, name)
+  race_for_rennet(port, ready_vat: name)
+  exchange(client, "CLOSE {name}\n", "OK\n")
 }
 
 // Both probes report every second through the longest hold, which ends at the largest time.
-fn report_for_a_day(client: net.Conn) {
-  name = vat_name(0)
+fn report_for_a_day(client: net.Conn, name: Str) {
   var requests = "", replies = ""
   for held in 0..=hold {
     time = last_time - hold + held
@@ -132,10 +150,10 @@ fn report_for_a_day(client: net.Conn) {
 }
 
 // P5, with every request sent before any reply is read.
-fn race_for_rennet(port: net.Port) {
+fn race_for_rennet(port: net.Port, ready_vat: Str) {
   var callers = List<net.Conn>(), replies = List<Text>()
   for _ in 0..200 { callers.push(net.connect("127.0.0.1", port)) }
-  for caller in callers { caller.add("RENNET {vat_name(0)} {last_time}\n") }
+  for caller in callers { caller.add("RENNET {ready_vat} {last_time}\n") }
   for caller in callers { replies.push(receive(caller, 1)) }
 
   grants = replies.count(reply => reply == "OK RENNETED {hold}\n")
@@ -146,7 +164,7 @@ fn race_for_rennet(port: net.Port) {
 // A day's breaks, up to the largest time, with every trouble word that fits in one of them.
 fn break_for_a_day(client: net.Conn) {
   count = hold / 3
-  exchange(client, "CLOSE {vat_name(1)}\nOPEN v 0 0 0 0 {hold} 1\n", "OK\nOK WAITING 0\n")
+  exchange(client, "OPEN v 0 0 0 0 {hold} 1\n", "OK WAITING 0\n")
   for batch in List.filled_by(count, i => last_time - 3 * i).reversed().chunks(400) {
     requests = batch.map(time => "READ v A {time - 2} 0 0\nREAD v A {time} 1400 1000\n")
     exchange(client, requests.join(""), "OK WAITING 0\n".repeat(2 * batch.size))
@@ -159,23 +177,32 @@ fn break_for_a_day(client: net.Conn) {
   // Each reply is over 256 bytes, and together they're more than a connection's memory limit.
   listed = List.filled_by(8, i => " A,{last_time - 3 * i},SILENT+PH_HIGH+TEMP_HIGH,0").join("")
   exchange(client, "BREAKS v\n".repeat(4000), "OK {count}{listed}\n".repeat(4000))
+  exchange(client, "CLOSE v\n", "OK\n")
 }
 
 // Any number of readings may share a second. Here 200,000 share the last, and one is a break.
 fn break_within_a_second(client: net.Conn) {
-  exchange(client, "CLOSE v\nOPEN v 0 0 0 0 {hold} 1\n", "OK\nOK WAITING 0\n")
+  exchange(client, "OPEN v 0 0 0 0 {hold} 1\n", "OK WAITING 0\n")
   pair = "READ v A {last_time} 0 0\nREAD v A {last_time} 1 0\n"
   for _ in 0..250 {
     exchange(client, pair.repeat(400), "OK WAITING 0\n".repeat(800))
   }
 
   exchange(client, "BREAKS v\n", "OK 1 A,{last_time},PH_HIGH,0\n")
+  exchange(client, "CLOSE v\n", "OK\n")
 }
 
 fn exchange(client: net.Conn, requests: Str, expected: Str) {
   client.add(requests)
   replies = receive(client, expected.count("\n"))
   if replies != expected { panic("expected {expected}, but got {replies}") }
+}
+
+fn expect_until_end(caller: net.Conn, expected: Str) {
+  replies = read_to_end(caller)
+  if replies != expected {
+    panic("got {replies.size} bytes of replies, for {expected.size}")
+  }
 }
 
 // Repeats the request for up to 20 seconds, until it gets the expected reply.
