@@ -174,7 +174,7 @@ fn break_for_a_day(client: net.Conn) {
   states = "A,{last_time},PH_HIGH+TEMP_HIGH B,{last_time},FAULT"
   exchange(client, "WHY v {last_time}\n", "OK NOT_READY {last_time + 1 + hold} {states}\n")
 
-  // Each reply is over 256 bytes, and together they're more than a connection's memory limit.
+  // Each reply is over 256 bytes, and together they're over a mebibyte.
   listed = List.filled_by(8, i => " A,{last_time - 3 * i},SILENT+PH_HIGH+TEMP_HIGH,0").join("")
   exchange(client, "BREAKS v\n".repeat(4000), "OK {count}{listed}\n".repeat(4000))
   exchange(client, "CLOSE v\n", "OK\n")
